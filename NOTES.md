@@ -1,0 +1,20 @@
+# Notes
+
+## Open questions about the spec
+SPEC.md is a brief, so these are decisions that the owner may want to change.
+
+- **What does opening do?** It sets everything in the container down beside it, in one move. The
+  container stays, empty, and can be packed again for the way home.
+- **How close is "close"?** The plan says, as a number of walls between the two. Two things that
+  share no enclosing place are never close, since "outside" is the whole world.
+- **Which of two possible moves goes first?** The one whose mover or opener is declared first. Only
+  that order is rehearsed, so a plan that relies on an order should say so with `wait until`.
+- **Does a broken condition stop the journey?** No. It's reported, and the rehearsal goes on.
+
+## Rules that must always hold
+1. No artwork is ever duplicated or lost: everything is in exactly one place, and never inside itself.
+2. Moving a container moves everything inside it, and nothing else.
+3. A handover happens only when both sides are ready for it, and within reach of each other.
+4. A broken handling condition is always reported, even if the very next move mends it.
+5. The custody history shows every change in what encloses an artwork.
+6. The rehearsal always ends, and only when nobody can go on. Whoever is left waiting is named.
