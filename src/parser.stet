@@ -1,0 +1,135 @@
+// Reads a plan. Each line is one statement, which its first word identifies, and belongs to the
+// nearest declaration above it. Indentation means nothing.
+import ./nest { Nest, Place }
+import ./plan { Action, Kind, Partner, Party, Plan, Source, Step }
+
+pub data Mistake { line: Int, message: Text }
+
+// Every mistake in the plan, in order.
+pub data BadPlan { mistakes: List<Mistake> }
+
+data BadLine { message: Text }
+
+data Declaration { place: Place, line: Int }
+
+type Parser {
+  declarations: Map<Text, Declaration> = Map(),
+  plan: Plan = Plan { parties: [], start: Nest.new() },
+}
+
+const reserved_words: List<Text> = ["anyone", "in", "not", "outside"]
+
+pub fn parse(text: Str) -> Plan {
+  lines = text.trim_prefix("\u{feff}").lines().map(line => line.cut('#').0.words().list())
+  var parser = Parser { declarations: find_declarations(lines) }, mistakes = List<Mistake>()
+  for index, words in lines {
+    if words.is_empty() { continue }
+    source = Source { line: index + 1, text: words.join(" ") }
+    parser.read_line(words, source) catch e {
+      mistakes.push(Mistake { line: source.line, message: e.message })
+    }
+  }
+
+  if not mistakes.is_empty() { fail BadPlan { mistakes } }
+  parser.plan
+}
+
+// Numbers the places first, so that a script can name one that's declared further down.
+fn find_declarations(lines: [List<Str>]) -> Map<Text, Declaration> {
+  var declarations = Map<Text, Declaration>()
+  for index, words in lines {
+    [kind, name, ..] = words else continue
+    if Kind.from_name(kind) is not none and not declarations.has(name) {
+      declarations[name] = Declaration { place: declarations.size, line: index + 1 }
+    }
+  }
+
+  declarations
+}
+
+fn Parser.read_line(edit self, words: [Str], source: Source) {
+  verb = words[0]
+  rest = words[1..]
+  if Kind.from_name(verb) is some(kind) {
+    @declare(kind, rest, source.line)
+  } else {
+    action = @read_action(verb, rest)
+    @plan.parties[@current()].script.push(Step { action, source })
+  }
+
+  // The report prints names and quotes lines, so they mustn't be able to steer a terminal.
+  if source.text.chars.any(char => char.is_unsafe_to_print()) {
+    fail BadLine { message: "this line has a control character in it" }
+  }
+}
+
+fn Parser.declare(edit self, kind: Kind, words: [Str], line: Int) {
+  usage = expected("`{kind.name} NAME` or `{kind.name} NAME in PLACE`")
+  name = words.first() else fail usage
+  first = @declaration(name)
+  if first.line != line {
+    fail BadLine { message: "`{name}` is already declared, on line {first.line}" }
+  }
+
+  // Even a faulty declaration adds its place, so that the lines below it are judged fairly.
+  @plan.parties.push(Party { name, kind })
+  holder = @read_holder(words[1..], line, usage) catch e {
+    @plan.start.add(none)
+    fail e
+  }
+
+  @plan.start.add(holder)
+  if reserved_words.any(word => word == name) {
+    fail BadLine { message: "`{name}` is a word of the language, so it can't be a name" }
+  }
+}
+
+fn Parser.read_holder(self, words: [Str], line: Int, usage: BadLine) -> Place? {
+  if words.is_empty() { return none }
+  ["in", name] = words else fail usage
+  holder = @declaration(name)
+  if holder.line >= line {
+    fail BadLine { message: "`{name}` has to be declared above what it holds" }
+  }
+
+  holder.place
+}
+
+fn Parser.read_action(self, verb: Str, words: [Str]) -> Action {
+  match verb {
+    "enter" => :enter(@other_place(one_word(words, "`enter PLACE`")))
+    "admit" => :admit(@partner(one_word(words, "`admit NAME` or `admit anyone`")))
+    "leave" => :leave(@other_place(one_word(words, "`leave PLACE`")))
+    "release" => :release(@partner(one_word(words, "`release NAME` or `release anyone`")))
+    else => fail BadLine { message: "no statement begins with `{verb}`" }
+  }
+}
+
+// The place that the line being read belongs to.
+fn Parser.current(self) -> Place {
+  Place.of(@plan.parties.size - 1)
+    else fail BadLine { message: "this line needs a declaration above it, such as `crate NAME`" }
+}
+
+fn Parser.declaration(self, name: Str) -> Declaration {
+  @declarations.get(name) else fail BadLine { message: "nothing named `{name}` is declared" }
+}
+
+fn Parser.other_place(self, name: Str) -> Place {
+  place = @declaration(name).place
+  if place == @current() { fail BadLine { message: "`{name}` can't name itself here" } }
+  place
+}
+
+fn Parser.partner(self, name: Str) -> Partner {
+  if name == "anyone" { :anyone } else { :only(@other_place(name)) }
+}
+
+fn one_word(words: [Str], usage: Str) -> Str {
+  from words
+
+  [word] = words else fail expected(usage)
+  word
+}
+
+fn expected(usage: Str) -> BadLine { BadLine { message: "expected {usage}" } }

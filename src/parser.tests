@@ -1,0 +1,64 @@
+fn actions(party: Party) -> List<Action> { party.script.map(step => step.action) }
+
+fn mistakes_in(text: Str) -> List<Text> {
+  _ = parse(text) catch e {
+    return e.mistakes.map(mistake => "{mistake.line}: {mistake.message}")
+  }
+
+  []
+}
+
+test "places get their holders and scripts, and may name places further down" {
+  plan = parse("""
+    # A loan.
+    site musée
+      release   truck  # at last
+      admit anyone
+
+    vehicle truck in musée
+      leave musée
+      enter musée
+    """)
+  expect plan.parties.map(party => (party.name, party.kind))
+    == [("musée", :site), ("truck", :vehicle)]
+  expect plan.start.holders == [none, 0]
+  expect actions(plan.parties[0]) == [:release(:only(1)), :admit(:anyone)]
+  expect actions(plan.parties[1]) == [:leave(0), :enter(0)]
+  expect plan.parties[0].script[0].source == Source { line: 3, text: "release truck" }
+}
+
+test "a byte-order mark, tabs and CR LF are read past" {
+  plan = parse("\u{feff}site a\r\n\tadmit\tb\r\ncrate b\r\n")
+  expect actions(plan.parties[0]) == [:admit(:only(1))]
+}
+
+test "a faulty declaration is refused" {
+  expect mistakes_in("crate") == ["1: expected `crate NAME` or `crate NAME in PLACE`"]
+  expect mistakes_in("site a\ncrate b on a")
+    == ["2: expected `crate NAME` or `crate NAME in PLACE`"]
+  expect mistakes_in("artwork a\nartwork a") == ["2: `a` is already declared, on line 1"]
+  expect mistakes_in("crate a in b") == ["1: nothing named `b` is declared"]
+  expect mistakes_in("person anyone")
+    == ["1: `anyone` is a word of the language, so it can't be a name"]
+  expect mistakes_in("site a\u{1b}[2J") == ["1: this line has a control character in it"]
+}
+
+test "nothing can start inside itself" {
+  expect mistakes_in("crate a in a") == ["1: `a` has to be declared above what it holds"]
+  expect mistakes_in("crate a in b\ncrate b in a")
+    == ["1: `b` has to be declared above what it holds"]
+}
+
+test "a faulty step is refused" {
+  expect mistakes_in("admit anyone")
+    == ["1: this line needs a declaration above it, such as `crate NAME`"]
+  expect mistakes_in("crate a\nenter") == ["2: expected `enter PLACE`"]
+  expect mistakes_in("crate a\nadmit b c") == ["2: expected `admit NAME` or `admit anyone`"]
+  expect mistakes_in("crate a\nleave a") == ["2: `a` can't name itself here"]
+  expect mistakes_in("crate a\nfly home") == ["2: no statement begins with `fly`"]
+}
+
+test "every mistake is reported, and one doesn't cause others" {
+  expect mistakes_in("crate a in nowhere\nadmit b\ncrate b in a\nenter c")
+    == ["1: nothing named `nowhere` is declared", "4: nothing named `c` is declared"]
+}

@@ -1,0 +1,28 @@
+// A plan, as the planners wrote it, with each name replaced by its number.
+import ./nest { Nest, Place }
+
+// Only `artwork` changes anything: it gets a custody history. The others are for the reader.
+pub type Kind = site | vehicle | crate | person | artwork
+
+// Who a consent is given to.
+pub type Partner = anyone | only(Place)
+
+pub type Action =
+  | enter(Place)
+  | admit(Partner)
+  | leave(Place)
+  | release(Partner)
+
+// A line of the plan, for the report to quote.
+pub data Source { line: Int, text: Text }
+
+pub data Step { action: Action, source: Source }
+
+pub data Party { name: Text, kind: Kind, script: List<Step> = [] }
+
+pub data Plan {
+  parties: List<Party>,  // There's one for each place.
+  start: Nest,
+}
+
+pub fn Plan.name(self, place: Place) -> Str { @parties[place].name }
