@@ -7,6 +7,8 @@ pub type Kind = site | vehicle | crate | person | artwork
 // Who a consent is given to.
 pub type Partner = anyone | only(Place)
 
+pub fn Partner.includes(self, place: Place) -> Bool { self == :anyone or self == :only(place) }
+
 pub type Action =
   | enter(Place)
   | admit(Partner)

@@ -1,0 +1,135 @@
+// The state of a rehearsal, and the rules for what may happen next.
+import ./nest { Nest, Place }
+import ./plan { Action, Partner, Plan }
+
+pub type Verb = enters | leaves
+
+// It reads as a sentence: the actor enters its partner.
+pub data Move { actor: Place, verb: Verb, partner: Place }
+
+pub type Stage {
+  pub readonly nest: Nest,
+  pub readonly steps_done: List<Size>,  // For each place, how far it is through its script.
+}
+  claim @steps_done.size == @nest.holders.size
+
+pub fn Stage.new(plan: Plan) -> Stage {
+  claim result.nest.holders == plan.start.holders
+  claim every done in result.steps_done { done == 0 }
+
+  Stage { nest: plan.start, steps_done: List.filled(plan.start.holders.size, 0) }
+}
+
+// Returns what a place is ready to do, or none if it has finished its script.
+pub fn Stage.next_action(self, plan: Plan, place: Place) -> Action? {
+  claim result == @ready_for(plan, place)
+
+  plan.parties[place].script.get(@steps_done[place])?.action
+}
+
+pub spec fn Stage.ready_for(self, plan: Plan, place: Int) -> Action? {
+  party = try plan.parties.get(place)
+  step = try party.script.get(try @steps_done.get(place))
+  step.action
+}
+
+pub spec fn Stage.steps_left(self, plan: Plan) -> Int {
+  claim result >= 0
+
+  range_list(0, @steps_done.size).sum(place => {
+    max((plan.parties.get(place)?.script.size else 0) - (@steps_done.get(place) else 0), 0)
+  })
+}
+
+// The rule of consent: both sides are at the matching steps of their scripts, and within reach.
+pub spec fn Stage.is_agreed(self, plan: Plan, move: Move) -> Bool {
+  holders = @nest.holders
+  if move.actor >= holders.size or move.partner >= holders.size { return false }
+  if move.actor == move.partner { return false }
+  ask = @ready_for(plan, move.actor)
+  answer = @ready_for(plan, move.partner)
+  match move.verb {
+    :enters => ask == :enter(move.partner)
+      and (answer == :admit(:only(move.actor)) or answer == :admit(:anyone))
+      and holders[move.actor] == holders[move.partner]
+    :leaves => ask == :leave(move.partner)
+      and (answer == :release(:only(move.actor)) or answer == :release(:anyone))
+      and holders[move.actor] == move.partner
+  }
+}
+
+// Returns the move that an action asks for. A consent asks for none.
+pub fn requested_move(actor: Place, action: Action) -> Move? {
+  match action {
+    :enter(partner) => Move { actor, verb: :enters, partner }
+    :leave(partner) => Move { actor, verb: :leaves, partner }
+    :admit(_) | :release(_) => none
+  }
+}
+
+pub fn Stage.is_in_reach(self, move: Move) -> Bool {
+  match move.verb {
+    :enters => @nest.are_side_by_side(move.actor, move.partner)
+    :leaves => @nest.holders[move.actor] == move.partner
+  }
+}
+
+pub fn Stage.has_consent(self, plan: Plan, move: Move) -> Bool {
+  match (move.verb, @next_action(plan, move.partner)) {
+    (:enters, some(:admit(to))) | (:leaves, some(:release(to))) => to.includes(move.actor)
+    else => false
+  }
+}
+
+// Of the moves that both sides are ready for, returns the one whose actor is declared first.
+pub fn Stage.next_move(self, plan: Plan) -> Move? {
+  claim if result is some(move) { @is_agreed(plan, move) }
+  claim every other: Move {
+    if @is_agreed(plan, other) { result is some(move) and move.actor <= other.actor }
+  }
+
+  for actor in 0..@steps_done.size {
+    invariant every other: Move { if @is_agreed(plan, other) { other.actor >= actor } }
+
+    action = @next_action(plan, actor) else continue
+    move = requested_move(actor, action) else continue
+    if @is_in_reach(move) and @has_consent(plan, move) { return move }
+  }
+
+  none
+}
+
+// Where a place is after a move.
+pub spec fn holder_after(holders: [Place?], move: Move, place: Int) -> Place? {
+  require 0 <= place < holders.size and move.partner < holders.size
+
+  match move.verb {
+    :enters if place == move.actor => move.partner
+    :leaves if place == move.actor => holders[move.partner]
+    else => holders[place]
+  }
+}
+
+// This is the only way to move anything, and each caller has to prove that both sides agreed.
+pub fn Stage.make(edit self, plan: Plan, move: Move) {
+  proved require @is_agreed(plan, move)
+  claim @steps_done.size == old @steps_done.size
+  claim every place in 0..@steps_done.size {
+    @nest.holders[place] == holder_after(old @nest.holders, move, place)
+  }
+
+  // A consent is used up by the move that it allows.
+  claim every place in 0..@steps_done.size {
+    @steps_done[place] - (old @steps_done)[place]
+      == if place == move.actor or place == move.partner { 1 } else { 0 }
+  }
+  claim @steps_left(plan) < (old self).steps_left(plan)
+
+  match move.verb {
+    :enters => @nest.enter(move.actor, move.partner)
+    :leaves => @nest.leave(move.actor, move.partner)
+  }
+
+  @steps_done[move.actor] += 1
+  @steps_done[move.partner] += 1
+}
