@@ -33,6 +33,21 @@ pub spec fn Stage.ready_for(self, plan: Plan, place: Int) -> Action? {
   step.action
 }
 
+pub fn Stage.unfinished(self, plan: Plan) -> List<Place> {
+  claim every place: Place { result.has(place) == (@ready_for(plan, place) is not none) }
+
+  var places = List<Place>()
+  for place in 0..@steps_done.size {
+    invariant every other: Place {
+      places.has(other) == (other < place and @ready_for(plan, other) is not none)
+    }
+
+    if @next_action(plan, place) is not none { places.push(place) }
+  }
+
+  places
+}
+
 pub spec fn Stage.steps_left(self, plan: Plan) -> Int {
   claim result >= 0
 
@@ -89,7 +104,9 @@ pub fn Stage.next_move(self, plan: Plan) -> Move? {
   }
 
   for actor in 0..@steps_done.size {
-    invariant every other: Move { if @is_agreed(plan, other) { other.actor >= actor } }
+    invariant every other: Move {
+      if @is_agreed(plan, other) { other.actor >= actor }
+    }
 
     action = @next_action(plan, actor) else continue
     move = requested_move(actor, action) else continue
@@ -123,6 +140,7 @@ pub fn Stage.make(edit self, plan: Plan, move: Move) {
     @steps_done[place] - (old @steps_done)[place]
       == if place == move.actor or place == move.partner { 1 } else { 0 }
   }
+
   claim @steps_left(plan) < (old self).steps_left(plan)
 
   match move.verb {

@@ -1,0 +1,83 @@
+// Puts a rehearsal into words.
+import unicode
+import ./nest { Place }
+import ./plan { Plan, Source, Step }
+import ./rehearsal { Rehearsal }
+import ./stage { Move, Stage, requested_move }
+
+pub fn describe(plan: Plan, outcome: Rehearsal) -> Text {
+  section("Moves", move_table(plan, outcome))
+    + section("Left waiting", waiting_list(plan, outcome))
+    + summary(outcome)
+}
+
+// A section with nothing to say is left out.
+fn section(title: Str, body: Str) -> Text {
+  if body.is_empty() { return "" }
+  var text = "{title}\n"
+  for line in body.lines() { text.add("  {line}\n") }
+  text + "\n"
+}
+
+fn summary(outcome: Rehearsal) -> Text {
+  moves = outcome.moves.size.with_noun("move", "moves")
+  waiting = if outcome.waiting.is_empty() { "nobody" } else { outcome.waiting.size.with_commas() }
+  "{moves}: {waiting} left waiting.\n"
+}
+
+fn move_table(plan: Plan, outcome: Rehearsal) -> Text {
+  var rows = List<List<Text>>()
+  for index, move in outcome.moves { rows.push(["{index + 1}", sentence(plan, move)]) }
+  unicode.format_table(rows, [:right])
+}
+
+fn waiting_list(plan: Plan, outcome: Rehearsal) -> Text {
+  var text = ""
+  for place in outcome.waiting {
+    step = next_step(plan, outcome.ending, place) else panic("whoever waits has a step left")
+    text.add("{plan.name(place)} is stuck at {quote(step.source)}\n")
+    text.add("  {obstacle(plan, outcome.ending, place, step)}\n")
+  }
+
+  text
+}
+
+// Says why a step that's left at the end can't be taken.
+fn obstacle(plan: Plan, stage: Stage, place: Place, step: Step) -> Text {
+  match step.action {
+    :enter(partner) | :leave(partner) => {
+      if requested_move(place, step.action) is some(move) and not stage.is_in_reach(move) {
+        "out of reach: {position(plan, stage, place)}, and {position(plan, stage, partner)}"
+      } else {
+        progress(plan, stage, partner)
+      }
+    }
+    :admit(:only(partner)) | :release(:only(partner)) => progress(plan, stage, partner)
+    :admit(:anyone) | :release(:anyone) => "nobody within reach is asking"
+  }
+}
+
+fn progress(plan: Plan, stage: Stage, place: Place) -> Text {
+  step = next_step(plan, stage, place) else return "{plan.name(place)} has nothing more to do"
+  "{plan.name(place)} is at {quote(step.source)}"
+}
+
+fn next_step(plan: Plan, stage: Stage, place: Place) -> Step? {
+  plan.parties[place].script.get(stage.steps_done[place])
+}
+
+fn position(plan: Plan, stage: Stage, place: Place) -> Text {
+  "{plan.name(place)} is {whereabouts(plan, stage.nest.enclosing(place))}"
+}
+
+// As in "in crate in truck in ferry".
+fn whereabouts(plan: Plan, enclosing: [Place]) -> Text {
+  if enclosing.is_empty() { return "outside" }
+  enclosing.map(place => "in {plan.name(place)}").join(" ")
+}
+
+fn sentence(plan: Plan, move: Move) -> Text {
+  "{plan.name(move.actor)} {move.verb.name} {plan.name(move.partner)}"
+}
+
+fn quote(source: Source) -> Text { "`{source.text}` (line {source.line})" }
