@@ -24,3 +24,12 @@ pub data Plan {
 }
 
 pub fn Plan.name(self, place: Place) -> Str { @parties[place].name }
+
+pub fn Plan.artworks(self) -> List<Place> {
+  var places = List<Place>()
+  for place, party in @parties {
+    if party.kind == :artwork { places.push(place) }
+  }
+
+  places
+}

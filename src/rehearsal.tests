@@ -5,7 +5,7 @@ fn read(lines: Str) -> Plan { parser.parse(lines.replace(";", "\n")) }
 
 fn moves_of(lines: Str) -> List<Text> {
   plan = read(lines)
-  rehearse(plan).moves.map(move => {
+  rehearse(plan).journal.moves.map(move => {
     "{plan.name(move.actor)} {move.verb.name} {plan.name(move.partner)}"
   })
 }

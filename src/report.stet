@@ -2,13 +2,18 @@
 import unicode
 import ./nest { Place }
 import ./plan { Plan, Source, Step }
-import ./rehearsal { Rehearsal }
+import ./rehearsal { Custody, Journal, Rehearsal }
 import ./stage { Move, Stage, requested_move }
 
 pub fn describe(plan: Plan, outcome: Rehearsal) -> Text {
-  section("Moves", move_table(plan, outcome))
-    + section("Left waiting", waiting_list(plan, outcome))
-    + summary(outcome)
+  journal = outcome.journal
+  var text = section("Moves", move_table(plan, journal))
+  for custody in journal.custody {
+    text += section("Custody of {plan.name(custody.artwork)}", custody_table(plan, custody))
+  }
+
+  text += section("Left waiting", waiting_list(plan, outcome))
+  text + summary(outcome)
 }
 
 // A section with nothing to say is left out.
@@ -20,15 +25,28 @@ fn section(title: Str, body: Str) -> Text {
 }
 
 fn summary(outcome: Rehearsal) -> Text {
-  moves = outcome.moves.size.with_noun("move", "moves")
+  moves = outcome.journal.moves.size.with_noun("move", "moves")
   waiting = if outcome.waiting.is_empty() { "nobody" } else { outcome.waiting.size.with_commas() }
   "{moves}: {waiting} left waiting.\n"
 }
 
-fn move_table(plan: Plan, outcome: Rehearsal) -> Text {
+fn move_table(plan: Plan, journal: Journal) -> Text {
   var rows = List<List<Text>>()
-  for index, move in outcome.moves { rows.push(["{index + 1}", sentence(plan, move)]) }
+  for index, move in journal.moves { rows.push(["{index + 1}", sentence(plan, move)]) }
   unicode.format_table(rows, [:right])
+}
+
+fn custody_table(plan: Plan, custody: Custody) -> Text {
+  var rows = List<List<Text>>()
+  for change in custody.enclosing.changes {
+    rows.push([occasion(change.move), whereabouts(plan, change.value)])
+  }
+
+  unicode.format_table(rows, [])
+}
+
+fn occasion(move: Size) -> Text {
+  if move == 0 { "start" } else { "move {move}" }
 }
 
 fn waiting_list(plan: Plan, outcome: Rehearsal) -> Text {

@@ -26,3 +26,21 @@ test "a partner may be out of reach, finished or missing" {
   expect section_of("Left waiting", "site s; admit anyone")
     == ["s is stuck at `admit anyone` (line 2)", "nobody within reach is asking"]
 }
+
+test "custody follows an artwork whenever anything around it moves, and only then" {
+  plan = """
+    site museum; release truck
+    vehicle truck in museum; admit case; admit driver; leave museum
+    person driver in museum; enter truck
+    crate case in museum; enter truck
+    artwork nude in case
+    artwork bust
+    """
+  expect section_of("Custody of nude", plan) == [
+    "start   in case in museum",
+    "move 1  in case in truck in museum",
+    "move 3  in case in truck",
+  ]
+  expect section_of("Custody of bust", plan) == ["start  outside"]
+  expect section_of("Custody of case", plan) == []
+}
