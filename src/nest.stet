@@ -98,6 +98,31 @@ pub fn Nest.leave(edit self, mover: Place, host: Place) {
   @holders[mover] = @holders[host]
 }
 
+// Sets everything that the container holds down beside it.
+pub fn Nest.unpack(edit self, container: Place) {
+  require container < @holders.size
+  claim is_unpacked(old self, self, container)
+
+  // Everything is still inside whatever else it was in.
+  claim every place in 0..@holders.size {
+    @around(place) == (old self).around(place).filter(outer => outer != container)
+  } by {
+    unpacks_one_layer(old self, self, container, place)
+  }
+
+  floor = @holders[container]
+  for edit holder in @holders {
+    if holder == container { holder = floor }
+  }
+}
+
+pub spec fn is_unpacked(before: Nest, after: Nest, container: Place) -> Bool {
+  was = before.holders
+  container < was.size and after.holders.size == was.size and every place in 0..was.size {
+    after.holders[place] == if was[place] == container { was[container] } else { was[place] }
+  }
+}
+
 // Whatever was inside the mover is still inside it, packed the same way, wherever it has gone.
 // Anything else is where it was.
 pub spec fn goes_along(before: Nest, after: Nest, mover: Int, place: Int) -> Bool {
@@ -128,4 +153,12 @@ proof fn moves_whole(before: Nest, after: Nest, mover: Place, place: Place) {
     outer_has_fewer_around(before, holder, mover)
     moves_whole(before, after, mover, holder)
   }
+}
+
+proof fn unpacks_one_layer(before: Nest, after: Nest, container: Place, place: Place) {
+  require is_unpacked(before, after, container) and place < before.holders.size
+  claim after.around(place) == before.around(place).filter(outer => outer != container)
+  decreases before.ranks.of[place]
+
+  if before.holders[place] is some(holder) { unpacks_one_layer(before, after, container, holder) }
 }

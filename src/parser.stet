@@ -101,6 +101,11 @@ fn Parser.read_action(self, verb: Str, words: [Str]) -> Action {
     "admit" => :admit(@partner(one_word(words, "`admit NAME` or `admit anyone`")))
     "leave" => :leave(@other_place(one_word(words, "`leave PLACE`")))
     "release" => :release(@partner(one_word(words, "`release NAME` or `release anyone`")))
+    "open" => :open(@other_place(one_word(words, "`open PLACE`")))
+    "yield" => {
+      ["to", name] = words else fail expected("`yield to NAME` or `yield to anyone`")
+      :yield_to(@partner(name))
+    }
     else => fail BadLine { message: "no statement begins with `{verb}`" }
   }
 }

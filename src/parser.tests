@@ -55,6 +55,8 @@ test "a faulty step is refused" {
   expect mistakes_in("crate a\nenter") == ["2: expected `enter PLACE`"]
   expect mistakes_in("crate a\nadmit b c") == ["2: expected `admit NAME` or `admit anyone`"]
   expect mistakes_in("crate a\nleave a") == ["2: `a` can't name itself here"]
+  expect mistakes_in("crate a\nyield anyone")
+    == ["2: expected `yield to NAME` or `yield to anyone`"]
   expect mistakes_in("crate a\nfly home") == ["2: no statement begins with `fly`"]
 }
 

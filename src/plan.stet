@@ -9,7 +9,13 @@ pub type Partner = anyone | only(Place)
 
 pub fn Partner.includes(self, place: Place) -> Bool { self == :anyone or self == :only(place) }
 
-pub type Action = enter(Place) | admit(Partner) | leave(Place) | release(Partner)
+pub type Action =
+  | enter(Place)
+  | admit(Partner)
+  | leave(Place)
+  | release(Partner)
+  | open(Place)
+  | yield_to(Partner)
 
 // A line of the plan, for the report to quote.
 pub data Source { line: Int, text: Text }

@@ -40,3 +40,12 @@ test "a consent to anyone serves one, and a tie goes to whoever is declared firs
   expect moves_of("site s; admit b; admit anyone; crate a; enter s; crate b; enter s")
     == ["b enters s", "a enters s"]
 }
+
+test "a container is opened with its consent, by whoever is beside it or holds it" {
+  expect moves_of("person p; open c; crate c; yield to p") == ["p opens c"]
+  expect moves_of("site s; open c; crate c in s; yield to anyone") == ["s opens c"]
+  expect moves_of("person p; open c; crate c") == []
+  expect moves_of("person p; open c; crate c; admit p") == []
+  expect moves_of("crate c; yield to p; person p in c; open c") == []
+  expect moves_of("person p; open c; vehicle v; crate c in v; yield to p") == []
+}

@@ -63,15 +63,17 @@ fn waiting_list(plan: Plan, outcome: Rehearsal) -> Text {
 // Says why a step that's left at the end can't be taken.
 fn obstacle(plan: Plan, stage: Stage, place: Place, step: Step) -> Text {
   match step.action {
-    :enter(partner) | :leave(partner) => {
+    :enter(partner) | :leave(partner) | :open(partner) => {
       if requested_move(place, step.action) is some(move) and not stage.is_in_reach(move) {
         "out of reach: {position(plan, stage, place)}, and {position(plan, stage, partner)}"
       } else {
         progress(plan, stage, partner)
       }
     }
-    :admit(:only(partner)) | :release(:only(partner)) => progress(plan, stage, partner)
-    :admit(:anyone) | :release(:anyone) => "nobody within reach is asking"
+    :admit(to) | :release(to) | :yield_to(to) => match to {
+      :only(partner) => progress(plan, stage, partner)
+      :anyone => "nobody within reach is asking"
+    }
   }
 }
 

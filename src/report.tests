@@ -44,3 +44,17 @@ test "custody follows an artwork whenever anything around it moves, and only the
   expect section_of("Custody of bust", plan) == ["start  outside"]
   expect section_of("Custody of case", plan) == []
 }
+
+test "opening takes off one layer, and the container can be packed again" {
+  plan = """
+    site store; open case
+    crate case in store; yield to store; admit bust
+    crate tray in case
+    artwork nude in tray
+    artwork bust in case; enter case
+    """
+  expect section_of("Custody of nude", plan)
+    == ["start   in tray in case in store", "move 1  in tray in store"]
+  expect section_of("Custody of bust", plan)
+    == ["start   in case in store", "move 1  in store", "move 2  in case in store"]
+}

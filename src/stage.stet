@@ -2,7 +2,7 @@
 import ./nest { Nest, Place }
 import ./plan { Action, Partner, Plan }
 
-pub type Verb = enters | leaves
+pub type Verb = enters | leaves | opens
 
 // It reads as a sentence: the actor enters its partner.
 pub data Move { actor: Place, verb: Verb, partner: Place }
@@ -49,11 +49,16 @@ pub fn Stage.unfinished(self, plan: Plan) -> List<Place> {
 }
 
 pub spec fn Stage.steps_left(self, plan: Plan) -> Int {
+  steps_left_of_first(@steps_done.size, @steps_done, plan)
+}
+
+spec fn steps_left_of_first(count: Int, steps_done: [Size], plan: Plan) -> Int {
   claim result >= 0
 
-  range_list(0, @steps_done.size).sum(place => {
-    max((plan.parties.get(place)?.script.size else 0) - (@steps_done.get(place) else 0), 0)
-  })
+  if count <= 0 { return 0 }
+  length = plan.parties.get(count - 1)?.script.size else 0
+  done = steps_done.get(count - 1) else 0
+  steps_left_of_first(count - 1, steps_done, plan) + max(length - done, 0)
 }
 
 // The rule of consent: both sides are at the matching steps of their scripts, and within reach.
@@ -70,6 +75,9 @@ pub spec fn Stage.is_agreed(self, plan: Plan, move: Move) -> Bool {
     :leaves => ask == :leave(move.partner)
       and (answer == :release(:only(move.actor)) or answer == :release(:anyone))
       and holders[move.actor] == move.partner
+    :opens => ask == :open(move.partner)
+      and (answer == :yield_to(:only(move.actor)) or answer == :yield_to(:anyone))
+      and (holders[move.actor] == holders[move.partner] or holders[move.partner] == move.actor)
   }
 }
 
@@ -78,7 +86,8 @@ pub fn requested_move(actor: Place, action: Action) -> Move? {
   match action {
     :enter(partner) => Move { actor, verb: :enters, partner }
     :leave(partner) => Move { actor, verb: :leaves, partner }
-    :admit(_) | :release(_) => none
+    :open(partner) => Move { actor, verb: :opens, partner }
+    :admit(_) | :release(_) | :yield_to(_) => none
   }
 }
 
@@ -86,12 +95,16 @@ pub fn Stage.is_in_reach(self, move: Move) -> Bool {
   match move.verb {
     :enters => @nest.are_side_by_side(move.actor, move.partner)
     :leaves => @nest.holders[move.actor] == move.partner
+    :opens =>
+      @nest.are_side_by_side(move.actor, move.partner) or @nest.holders[move.partner] == move.actor
   }
 }
 
 pub fn Stage.has_consent(self, plan: Plan, move: Move) -> Bool {
   match (move.verb, @next_action(plan, move.partner)) {
-    (:enters, some(:admit(to))) | (:leaves, some(:release(to))) => to.includes(move.actor)
+    (:enters, some(:admit(to))) => to.includes(move.actor)
+    (:leaves, some(:release(to))) => to.includes(move.actor)
+    (:opens, some(:yield_to(to))) => to.includes(move.actor)
     else => false
   }
 }
@@ -123,6 +136,7 @@ pub spec fn holder_after(holders: [Place?], move: Move, place: Int) -> Place? {
   match move.verb {
     :enters if place == move.actor => move.partner
     :leaves if place == move.actor => holders[move.partner]
+    :opens if holders[place] == move.partner => holders[move.partner]
     else => holders[place]
   }
 }
@@ -141,13 +155,27 @@ pub fn Stage.make(edit self, plan: Plan, move: Move) {
       == if place == move.actor or place == move.partner { 1 } else { 0 }
   }
 
-  claim @steps_left(plan) < (old self).steps_left(plan)
+  claim @steps_left(plan) < (old self).steps_left(plan) by {
+    a_step_is_progress(old @steps_done, @steps_done, plan, move.actor, @steps_done.size)
+  }
 
   match move.verb {
     :enters => @nest.enter(move.actor, move.partner)
     :leaves => @nest.leave(move.actor, move.partner)
+    :opens => @nest.unpack(move.partner)
   }
 
   @steps_done[move.actor] += 1
   @steps_done[move.partner] += 1
+}
+
+proof fn a_step_is_progress(before: [Size], after: [Size], plan: Plan, place: Place, count: Size) {
+  require count <= before.size and after.size == before.size
+  require every other in 0..after.size { after[other] >= before[other] }
+  require place < before.size and place < plan.parties.size
+  require before[place] < after[place] and before[place] < plan.parties[place].script.size
+  claim steps_left_of_first(count, after, plan) + (if place < count { 1 } else { 0 })
+    <= steps_left_of_first(count, before, plan)
+
+  if count > 0 { a_step_is_progress(before, after, plan, place, count - 1) }
 }
