@@ -9,13 +9,14 @@ fn with_tool(scene: fn()) {
 
 test "a plan comes from a file or from standard input" with scenarios {
   expected = CommandResult {
-    stdout: "Moves\n  1  case enters truck\n\n1 move: nobody left waiting.\n",
+    stdout: "Moves\n  0:00  move 1  case enters truck\n\n1 move, ending at 0:00: nobody left waiting.\n",
   }
 
   with_tool(() => {
     expect run_command("loading.plan") == expected
     expect run_command("", input: loading) == expected
-    expect run_command("", input: "") == CommandResult { stdout: "0 moves: nobody left waiting.\n" }
+    expect run_command("", input: "")
+      == CommandResult { stdout: "0 moves, ending at 0:00: nobody left waiting.\n" }
     expect run_command("--help").stdout.contains("usage")
   })
 }
@@ -26,13 +27,13 @@ test "anyone left waiting makes the exit code 1" with scenarios {
       exit_code: 1,
       stdout: """
         Moves
-          1  case enters truck
+          0:00  move 1  case enters truck
 
         Left waiting
           truck is stuck at `release case` (line 5)
             case has nothing more to do
 
-        1 move: 1 left waiting.
+        1 move, ending at 0:00: 1 left waiting.
 
         """,
     }

@@ -1,7 +1,8 @@
 // Reads a plan. Each line is one statement, which its first word identifies, and belongs to the
 // nearest declaration above it. Indentation means nothing.
+import ./minutes { Minutes }
 import ./nest { Nest, Place }
-import ./plan { Action, Kind, Partner, Party, Plan, Source, Step }
+import ./plan { Action, Cue, Kind, Partner, Party, Plan, Source, Step }
 
 pub data Mistake { line: Int, message: Text }
 
@@ -15,6 +16,7 @@ data Declaration { place: Place, line: Int }
 type Parser {
   declarations: Map<Text, Declaration> = Map(),
   plan: Plan = Plan { parties: [], start: Nest.new() },
+  total_wait: Minutes = 0,  // The clock can't pass this, so it can't overflow either.
 }
 
 const reserved_words: List<Text> = ["anyone", "in", "not", "outside"]
@@ -95,7 +97,7 @@ fn Parser.read_holder(self, words: [Str], line: Int, usage: BadLine) -> Place? {
   holder.place
 }
 
-fn Parser.read_action(self, verb: Str, words: [Str]) -> Action {
+fn Parser.read_action(edit self, verb: Str, words: [Str]) -> Action {
   match verb {
     "enter" => :enter(@other_place(one_word(words, "`enter PLACE`")))
     "admit" => :admit(@partner(one_word(words, "`admit NAME` or `admit anyone`")))
@@ -106,8 +108,29 @@ fn Parser.read_action(self, verb: Str, words: [Str]) -> Action {
       ["to", name] = words else fail expected("`yield to NAME` or `yield to anyone`")
       :yield_to(@partner(name))
     }
+    "wait" if words.first() == "until" => :wait_until(@read_cue(words[1..]))
+    "wait" => :wait(@read_wait(words))
     else => fail BadLine { message: "no statement begins with `{verb}`" }
   }
+}
+
+fn Parser.read_wait(edit self, words: [Str]) -> Minutes {
+  length = minutes.parse(words)
+    else fail expected("`wait until …`, or a time that the clock can count, as in `wait 1d 2h 30m`")
+  @total_wait = @total_wait.checked_add(length)
+    else fail BadLine { message: "the waits add up to more than the clock can count" }
+  length
+}
+
+fn Parser.read_cue(self, words: [Str]) -> Cue {
+  (inner, outer, is_inside) = match words {
+    [name, "in", place] => (name, place, true)
+    [name, "not", "in", place] => (name, place, false)
+    else => fail expected("`wait until NAME in PLACE` or `wait until NAME not in PLACE`")
+  }
+
+  if inner == outer { fail BadLine { message: "`{inner}` is never inside itself" } }
+  Cue { inner: @declaration(inner).place, outer: @declaration(outer).place, is_inside }
 }
 
 // The place that the line being read belongs to.

@@ -64,3 +64,13 @@ test "every mistake is reported, and one doesn't cause others" {
   expect mistakes_in("crate a in nowhere\nadmit b\ncrate b in a\nenter c")
     == ["1: nothing named `nowhere` is declared", "4: nothing named `c` is declared"]
 }
+
+test "a faulty wait is refused" {
+  expect mistakes_in("crate a\nwait 5")
+    == ["2: expected `wait until …`, or a time that the clock can count, as in `wait 1d 2h 30m`"]
+  expect mistakes_in("crate a\nwait until a")
+    == ["2: expected `wait until NAME in PLACE` or `wait until NAME not in PLACE`"]
+  expect mistakes_in("crate a\nwait until a in a") == ["2: `a` is never inside itself"]
+  expect mistakes_in("crate a\nwait 9223372036854775807m\ncrate b\nwait 1m")
+    == ["4: the waits add up to more than the clock can count"]
+}

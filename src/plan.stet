@@ -1,4 +1,5 @@
 // A plan, as the planners wrote it, with each name replaced by its number.
+import ./minutes { Minutes }
 import ./nest { Nest, Place }
 
 // Only `artwork` changes anything: it gets a custody history. The others are for the reader.
@@ -9,6 +10,9 @@ pub type Partner = anyone | only(Place)
 
 pub fn Partner.includes(self, place: Place) -> Bool { self == :anyone or self == :only(place) }
 
+// That `inner` is, or isn't, somewhere inside `outer`.
+pub data Cue { inner: Place, outer: Place, is_inside: Bool }
+
 pub type Action =
   | enter(Place)
   | admit(Partner)
@@ -16,6 +20,8 @@ pub type Action =
   | release(Partner)
   | open(Place)
   | yield_to(Partner)
+  | wait(Minutes)
+  | wait_until(Cue)
 
 // A line of the plan, for the report to quote.
 pub data Source { line: Int, text: Text }

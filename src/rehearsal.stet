@@ -1,4 +1,5 @@
 // Runs all the scripts of a plan together, and records what happens.
+import ./minutes { Minutes }
 import ./nest { Nest, Place }
 import ./plan { Plan }
 import ./stage { Move, Stage, holder_after }
@@ -9,6 +10,7 @@ pub data Custody { artwork: Place, enclosing: Timeline<List<Place>> }
 
 pub type Journal {
   pub readonly moves: List<Move> = [],
+  times: List<Minutes> = [0],  // Of the start, and of each move.
   pub readonly custody: List<Custody>,
 
   // For proofs: where everything was at the start, and after each move.
@@ -51,7 +53,7 @@ fn Journal.new(plan: Plan) -> Journal {
   }
 }
 
-fn Journal.record(edit self, move: Move, nest: Nest) {
+fn Journal.record(edit self, move: Move, time: Minutes, nest: Nest) {
   proved require leads_to(@nests[@moves.size], move, nest)
   claim @moves == old @moves + [move] and identical(@nests, old @nests + [nest])
 
@@ -64,8 +66,12 @@ fn Journal.record(edit self, move: Move, nest: Nest) {
   }
 
   @moves.push(move)
+  @times.push(time)
   @nests = proof_only(after)
 }
+
+// Moves count from 1, and 0 is the start.
+pub fn Journal.time_of(self, move: Size) -> Minutes { @times[move] }
 
 pub data Rehearsal {
   journal: Journal,
@@ -82,20 +88,26 @@ pub fn rehearse(plan: Plan) -> Rehearsal {
   claim result.journal.nests[0].holders == plan.start.holders
   claim result.journal.nests[result.journal.moves.size].holders == result.ending.nest.holders
 
-  // Nobody is left waiting for a move that could have been made.
+  // Nobody is left waiting who could have gone on, and all who are left are named.
   claim every move: Move { not result.ending.is_agreed(plan, move) }
+  claim every place: Place { result.ending.waits_till(plan, place) is none }
   claim every place: Place {
     result.waiting.has(place) == (result.ending.ready_for(plan, place) is not none)
   }
 
   var stage = Stage.new(plan), journal = Journal.new(plan)
-  while stage.next_move(plan) is some(move) {
+  while stage.next_event(plan) is some(event) {
     invariant journal.nests[0].holders == plan.start.holders
     invariant journal.nests[journal.moves.size].holders == stage.nest.holders
     decreases stage.steps_left(plan)
 
-    stage.make(plan, move)
-    journal.record(move, stage.nest)
+    match event {
+      :wait_end(end) => stage.end_wait(plan, end)
+      :move(move) => {
+        stage.make(plan, move)
+        journal.record(move, stage.now, stage.nest)
+      }
+    }
   }
 
   Rehearsal { journal, ending: stage, waiting: stage.unfinished(plan) }

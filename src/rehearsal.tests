@@ -49,3 +49,46 @@ test "a container is opened with its consent, by whoever is beside it or holds i
   expect moves_of("crate c; yield to p; person p in c; open c") == []
   expect moves_of("person p; open c; vehicle v; crate c in v; yield to p") == []
 }
+
+fn times_of(lines: Str) -> List<Int> {
+  journal = rehearse(read(lines)).journal
+  List.filled_by(journal.moves.size, index => journal.time_of(index + 1))
+}
+
+test "waits run side by side, and a move comes when the later side is ready" {
+  expect times_of("crate a; wait 1h; enter b; vehicle b; wait 45m; admit a") == [60]
+  expect times_of("crate a; wait 1h; enter b; vehicle b; wait 45m; wait 45m; admit a") == [90]
+}
+
+test "a wait begins when its step is reached" {
+  expect times_of("crate a; enter b; wait 5m; leave b; vehicle b; wait 1h; admit a; release a")
+    == [60, 65]
+}
+
+test "waits that end together leave a tie to the order of declaration" {
+  expect moves_of(
+    "site s; admit anyone; crate a; wait 5m; wait 5m; enter s; crate b; wait 10m; enter s"
+  ) == ["a enters s"]
+}
+
+test "a cue counts any depth, and may be that something has gone" {
+  lines = """
+    person p; wait until a in b; enter s; wait until a not in b; leave s
+    site s; admit p; release p
+    vehicle b; admit c; release c
+    crate c; wait 1h; enter b; wait 1h; leave b
+    artwork a in c
+    """
+  expect moves_of(lines) == ["c enters b", "p enters s", "c leaves b", "p leaves s"]
+  expect times_of(lines) == [60, 60, 120, 120]
+}
+
+test "a cue is noticed even if the next move undoes it" {
+  lines = "crate a; enter b; leave b; vehicle b; admit a; release a; site s; wait until a in b"
+  expect rehearse(read(lines)).waiting == []
+}
+
+test "the clock can run to its very end" {
+  expect times_of("crate a; wait 9223372036854775807m; enter b; vehicle b; admit a")
+    == [Int.max_value()]
+}

@@ -1,5 +1,6 @@
 // Puts a rehearsal into words.
 import unicode
+import ./minutes { clock }
 import ./nest { Place }
 import ./plan { Plan, Source, Step }
 import ./rehearsal { Custody, Journal, Rehearsal }
@@ -9,7 +10,10 @@ pub fn describe(plan: Plan, outcome: Rehearsal) -> Text {
   journal = outcome.journal
   var text = section("Moves", move_table(plan, journal))
   for custody in journal.custody {
-    text += section("Custody of {plan.name(custody.artwork)}", custody_table(plan, custody))
+    text += section(
+      "Custody of {plan.name(custody.artwork)}",
+      custody_table(plan, journal, custody),
+    )
   }
 
   text += section("Left waiting", waiting_list(plan, outcome))
@@ -27,22 +31,26 @@ fn section(title: Str, body: Str) -> Text {
 fn summary(outcome: Rehearsal) -> Text {
   moves = outcome.journal.moves.size.with_noun("move", "moves")
   waiting = if outcome.waiting.is_empty() { "nobody" } else { outcome.waiting.size.with_commas() }
-  "{moves}: {waiting} left waiting.\n"
+  "{moves}, ending at {clock(outcome.ending.now)}: {waiting} left waiting.\n"
 }
 
 fn move_table(plan: Plan, journal: Journal) -> Text {
   var rows = List<List<Text>>()
-  for index, move in journal.moves { rows.push(["{index + 1}", sentence(plan, move)]) }
+  for index, move in journal.moves {
+    rows.push([clock(journal.time_of(index + 1)), occasion(index + 1), sentence(plan, move)])
+  }
+
   unicode.format_table(rows, [:right])
 }
 
-fn custody_table(plan: Plan, custody: Custody) -> Text {
+fn custody_table(plan: Plan, journal: Journal, custody: Custody) -> Text {
   var rows = List<List<Text>>()
   for change in custody.enclosing.changes {
-    rows.push([occasion(change.move), whereabouts(plan, change.value)])
+    time = clock(journal.time_of(change.move))
+    rows.push([time, occasion(change.move), whereabouts(plan, change.value)])
   }
 
-  unicode.format_table(rows, [])
+  unicode.format_table(rows, [:right])
 }
 
 fn occasion(move: Size) -> Text {
@@ -74,6 +82,8 @@ fn obstacle(plan: Plan, stage: Stage, place: Place, step: Step) -> Text {
       :only(partner) => progress(plan, stage, partner)
       :anyone => "nobody within reach is asking"
     }
+    :wait_until(cue) => position(plan, stage, cue.inner)
+    :wait(_) => panic("a rehearsal doesn't end while the clock is being waited for")
   }
 }
 

@@ -37,11 +37,11 @@ test "custody follows an artwork whenever anything around it moves, and only the
     artwork bust
     """
   expect section_of("Custody of nude", plan) == [
-    "start   in case in museum",
-    "move 1  in case in truck in museum",
-    "move 3  in case in truck",
+    "0:00  start   in case in museum",
+    "0:00  move 1  in case in truck in museum",
+    "0:00  move 3  in case in truck",
   ]
-  expect section_of("Custody of bust", plan) == ["start  outside"]
+  expect section_of("Custody of bust", plan) == ["0:00  start  outside"]
   expect section_of("Custody of case", plan) == []
 }
 
@@ -54,7 +54,15 @@ test "opening takes off one layer, and the container can be packed again" {
     artwork bust in case; enter case
     """
   expect section_of("Custody of nude", plan)
-    == ["start   in tray in case in store", "move 1  in tray in store"]
-  expect section_of("Custody of bust", plan)
-    == ["start   in case in store", "move 1  in store", "move 2  in case in store"]
+    == ["0:00  start   in tray in case in store", "0:00  move 1  in tray in store"]
+  expect section_of("Custody of bust", plan) == [
+    "0:00  start   in case in store",
+    "0:00  move 1  in store",
+    "0:00  move 2  in case in store",
+  ]
+}
+
+test "a cue that never came shows where its subject ended up" {
+  expect section_of("Left waiting", "site s; wait until a in s; vehicle v; crate a in v")
+    == ["s is stuck at `wait until a in s` (line 2)", "a is in v"]
 }

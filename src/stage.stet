@@ -1,4 +1,5 @@
 // The state of a rehearsal, and the rules for what may happen next.
+import ./minutes { Minutes }
 import ./nest { Nest, Place }
 import ./plan { Action, Partner, Plan }
 
@@ -7,17 +8,24 @@ pub type Verb = enters | leaves | opens
 // It reads as a sentence: the actor enters its partner.
 pub data Move { actor: Place, verb: Verb, partner: Place }
 
+pub data WaitEnd { place: Place, time: Minutes }
+
+pub type Event = move(Move) | wait_end(WaitEnd)
+
 pub type Stage {
   pub readonly nest: Nest,
-  pub readonly steps_done: List<Size>,  // For each place, how far it is through its script.
+  pub readonly steps_done: List<Size>,     // For each place, how far it is through its script.
+  pub readonly step_began: List<Minutes>,  // For each place, when it came to its current step.
+  pub readonly now: Minutes = 0,
 }
-  claim @steps_done.size == @nest.holders.size
+  claim @steps_done.size == @nest.holders.size and @step_began.size == @nest.holders.size
 
 pub fn Stage.new(plan: Plan) -> Stage {
   claim result.nest.holders == plan.start.holders
   claim every done in result.steps_done { done == 0 }
 
-  Stage { nest: plan.start, steps_done: List.filled(plan.start.holders.size, 0) }
+  count = plan.start.holders.size
+  Stage { nest: plan.start, steps_done: List.filled(count, 0), step_began: List.filled(count, 0) }
 }
 
 // Returns what a place is ready to do, or none if it has finished its script.
@@ -81,13 +89,13 @@ pub spec fn Stage.is_agreed(self, plan: Plan, move: Move) -> Bool {
   }
 }
 
-// Returns the move that an action asks for. A consent asks for none.
+// Returns the move that an action asks for. A consent or a wait asks for none.
 pub fn requested_move(actor: Place, action: Action) -> Move? {
   match action {
     :enter(partner) => Move { actor, verb: :enters, partner }
     :leave(partner) => Move { actor, verb: :leaves, partner }
     :open(partner) => Move { actor, verb: :opens, partner }
-    :admit(_) | :release(_) | :yield_to(_) => none
+    :admit(_) | :release(_) | :yield_to(_) | :wait(_) | :wait_until(_) => none
   }
 }
 
@@ -110,7 +118,7 @@ pub fn Stage.has_consent(self, plan: Plan, move: Move) -> Bool {
 }
 
 // Of the moves that both sides are ready for, returns the one whose actor is declared first.
-pub fn Stage.next_move(self, plan: Plan) -> Move? {
+fn Stage.next_move(self, plan: Plan) -> Move? {
   claim if result is some(move) { @is_agreed(plan, move) }
   claim every other: Move {
     if @is_agreed(plan, other) { result is some(move) and move.actor <= other.actor }
@@ -127,6 +135,87 @@ pub fn Stage.next_move(self, plan: Plan) -> Move? {
   }
 
   none
+}
+
+// When a place's wait is over, as things stand. It's none if the place isn't waiting, or if its cue
+// hasn't come.
+pub spec fn Stage.waits_till(self, plan: Plan, place: Int) -> Int? {
+  match try @ready_for(plan, place) {
+    :wait(length) => (try @step_began.get(place)) + length
+    :wait_until(cue) if @nest.around(cue.inner).has(cue.outer) == cue.is_inside => @now
+    else => none
+  }
+}
+
+fn Stage.wait_end_time(self, plan: Plan, place: Place) -> Minutes? {
+  claim result == @waits_till(plan, place)
+
+  match try @next_action(plan, place) {
+    :wait(length) => @step_began[place] + length
+    :wait_until(cue) if @nest.enclosing(cue.inner).has(cue.outer) == cue.is_inside => @now
+    else => none
+  }
+}
+
+fn Stage.first_wait_end(self, plan: Plan) -> WaitEnd? {
+  claim if result is some(end) { @waits_till(plan, end.place) == end.time }
+  claim every place: Place {
+    if @waits_till(plan, place) is some(time) { result is some(end) and end.time <= time }
+  }
+
+  var first: WaitEnd? = none
+  for place in 0..@steps_done.size {
+    invariant if first is some(end) { @waits_till(plan, end.place) == end.time }
+    invariant every earlier in 0..place {
+      if @waits_till(plan, earlier) is some(time) { first is some(end) and end.time <= time }
+    }
+
+    time = @wait_end_time(plan, place) else continue
+    if first is some(end) and end.time <= time { continue }
+    first = WaitEnd { place, time }
+  }
+
+  first
+}
+
+// Waits that are over end before anything moves, so no cue is too brief to be noticed. The clock
+// runs on only when nothing can move.
+pub fn Stage.next_event(self, plan: Plan) -> Event? {
+  claim if result is some(:move(move)) { @is_agreed(plan, move) }
+  claim if result is some(:wait_end(end)) { @waits_till(plan, end.place) == end.time }
+  claim every move: Move {
+    if @is_agreed(plan, move) {
+      result is some(:move(_)) or (result is some(:wait_end(end)) and end.time <= @now)
+    }
+  }
+
+  claim every place: Place {
+    if @waits_till(plan, place) is some(time) {
+      (result is some(:move(_)) and time > @now)
+        or (result is some(:wait_end(end)) and end.time <= time)
+    }
+  }
+
+  first = @first_wait_end(plan)
+  if first is some(end) and end.time <= @now { return :wait_end(end) }
+  if @next_move(plan) is some(move) { return :move(move) }
+  :wait_end(try first)
+}
+
+pub fn Stage.end_wait(edit self, plan: Plan, end: WaitEnd) {
+  proved require @waits_till(plan, end.place) == end.time
+  claim identical(@nest, old @nest)
+  claim @steps_left(plan) < (old self).steps_left(plan) by {
+    a_step_is_progress(old @steps_done, @steps_done, plan, end.place, @steps_done.size)
+  }
+
+  @now = end.time
+  @finish_step(end.place)
+}
+
+fn Stage.finish_step(edit self, place: Place) {
+  @steps_done[place] += 1
+  @step_began[place] = @now
 }
 
 // Where a place is after a move.
@@ -165,8 +254,8 @@ pub fn Stage.make(edit self, plan: Plan, move: Move) {
     :opens => @nest.unpack(move.partner)
   }
 
-  @steps_done[move.actor] += 1
-  @steps_done[move.partner] += 1
+  @finish_step(move.actor)
+  @finish_step(move.partner)
 }
 
 proof fn a_step_is_progress(before: [Size], after: [Size], plan: Plan, place: Place, count: Size) {
