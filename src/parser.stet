@@ -2,7 +2,7 @@
 // nearest declaration above it. Indentation means nothing.
 import ./minutes { Minutes }
 import ./nest { Nest, Place }
-import ./plan { Action, Cue, Kind, Partner, Party, Plan, Source, Step }
+import ./plan { Action, Cue, Demand, Kind, Need, Partner, Party, Plan, Source, Step }
 
 pub data Mistake { line: Int, message: Text }
 
@@ -14,7 +14,8 @@ data BadLine { message: Text }
 data Declaration { place: Place, line: Int }
 
 type Parser {
-  declarations: Map<Text, Declaration> = Map(),
+  declarations: Map<Text, Declaration>,
+  conditions: Set<Text>,
   plan: Plan = Plan { parties: [], start: Nest.new() },
   total_wait: Minutes = 0,  // The clock can't pass this, so it can't overflow either.
 }
@@ -23,7 +24,8 @@ const reserved_words: List<Text> = ["anyone", "in", "not", "outside"]
 
 pub fn parse(text: Str) -> Plan {
   lines = text.trim_prefix("\u{feff}").lines().map(line => line.cut('#').0.words().list())
-  var parser = Parser { declarations: find_declarations(lines) }, mistakes = List<Mistake>()
+  var parser = Parser { declarations: find_declarations(lines), conditions: find_conditions(lines) }
+  var mistakes = List<Mistake>()
   for index, words in lines {
     if words.is_empty() { continue }
     source = Source { line: index + 1, text: words.join(" ") }
@@ -49,14 +51,34 @@ fn find_declarations(lines: [List<Str>]) -> Map<Text, Declaration> {
   declarations
 }
 
+// Conditions have to be declared, or a misspelled `provides` could hide a danger.
+fn find_conditions(lines: [List<Str>]) -> Set<Text> {
+  var conditions = Set<Text>()
+  for words in lines {
+    if words is ["condition", name] { conditions.add(name) }
+  }
+
+  conditions
+}
+
 fn Parser.read_line(edit self, words: [Str], source: Source) {
   verb = words[0]
   rest = words[1..]
   if Kind.from_name(verb) is some(kind) {
     @declare(kind, rest, source.line)
   } else {
-    action = @read_action(verb, rest)
-    @plan.parties[@current()].script.push(Step { action, source })
+    match verb {
+      "condition" => _ = one_word(rest, "`condition NAME`")
+      "provides" | "blocks" => @read_effect(verb, rest)
+      "needs" | "avoids" => {
+        demand = @read_demand(verb, rest)
+        @plan.needs.push(Need { place: @current(), demand, source })
+      }
+      else => {
+        action = @read_action(verb, rest)
+        @plan.parties[@current()].script.push(Step { action, source })
+      }
+    }
   }
 
   // The report prints names and quotes lines, so they mustn't be able to steer a terminal.
@@ -95,6 +117,21 @@ fn Parser.read_holder(self, words: [Str], line: Int, usage: BadLine) -> Place? {
   }
 
   holder.place
+}
+
+fn Parser.read_effect(edit self, verb: Str, words: [Str]) {
+  condition = @condition(one_word(words, "`{verb} CONDITION`"))
+  edit party = @plan.parties[@current()]
+  if party.provides.has(condition) or party.blocks.has(condition) {
+    fail BadLine { message: "`{party.name}` already provides or blocks `{condition}`" }
+  }
+
+  if verb == "provides" { party.provides.push(condition) } else { party.blocks.push(condition) }
+}
+
+fn Parser.read_demand(self, verb: Str, words: [Str]) -> Demand {
+  condition = @condition(one_word(words, "`{verb} CONDITION`"))
+  if verb == "needs" { :present(condition) } else { :absent(condition) }
 }
 
 fn Parser.read_action(edit self, verb: Str, words: [Str]) -> Action {
@@ -141,6 +178,11 @@ fn Parser.current(self) -> Place {
 
 fn Parser.declaration(self, name: Str) -> Declaration {
   @declarations.get(name) else fail BadLine { message: "nothing named `{name}` is declared" }
+}
+
+fn Parser.condition(self, name: Str) -> Text {
+  if not @conditions.has(name) { fail BadLine { message: "no line says `condition {name}`" } }
+  name
 }
 
 fn Parser.other_place(self, name: Str) -> Place {

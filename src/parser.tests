@@ -74,3 +74,11 @@ test "a faulty wait is refused" {
   expect mistakes_in("crate a\nwait 9223372036854775807m\ncrate b\nwait 1m")
     == ["4: the waits add up to more than the clock can count"]
 }
+
+test "a misspelled or contradictory condition is refused" {
+  verb = each("provides", "blocks", "needs", "avoids")
+  expect mistakes_in("condition damp\ncrate a\n{verb} dmap") == ["3: no line says `condition dmap`"]
+  expect mistakes_in("condition") == ["1: expected `condition NAME`"]
+  expect mistakes_in("condition damp\ncrate a\nprovides damp\nblocks damp")
+    == ["4: `a` already provides or blocks `damp`"]
+}

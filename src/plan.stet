@@ -28,11 +28,23 @@ pub data Source { line: Int, text: Text }
 
 pub data Step { action: Action, source: Source }
 
-pub data Party { name: Text, kind: Kind, script: List<Step> = [] }
+pub data Party {
+  name: Text,
+  kind: Kind,
+  script: List<Step> = [],
+  provides: List<Text> = [],  // These two are about what's inside it.
+  blocks: List<Text> = [],
+}
+
+pub type Demand = present(Text) | absent(Text)
+
+// A handling condition, which applies for the whole journey.
+pub data Need { place: Place, demand: Demand, source: Source }
 
 pub data Plan {
   parties: List<Party>,  // There's one for each place.
   start: Nest,
+  needs: List<Need> = [],
 }
 
 pub fn Plan.name(self, place: Place) -> Str { @parties[place].name }
