@@ -9,14 +9,14 @@ fn with_tool(scene: fn()) {
 
 test "a plan comes from a file or from standard input" with scenarios {
   expected = CommandResult {
-    stdout: "Moves\n  0:00  move 1  case enters truck\n\n1 move, ending at 0:00: nobody left waiting.\n",
+    stdout: "Moves\n  0:00  move 1  case enters truck\n\n1 move, ending at 0:00: no breaches, nobody left waiting.\n",
   }
 
   with_tool(() => {
     expect run_command("loading.plan") == expected
     expect run_command("", input: loading) == expected
     expect run_command("", input: "")
-      == CommandResult { stdout: "0 moves, ending at 0:00: nobody left waiting.\n" }
+      == CommandResult { stdout: "0 moves, ending at 0:00: no breaches, nobody left waiting.\n" }
     expect run_command("--help").stdout.contains("usage")
   })
 }
@@ -33,7 +33,32 @@ test "anyone left waiting makes the exit code 1" with scenarios {
           truck is stuck at `release case` (line 5)
             case has nothing more to do
 
-        1 move, ending at 0:00: 1 left waiting.
+        1 move, ending at 0:00: no breaches, 1 left waiting.
+
+        """,
+    }
+  })
+}
+
+test "a broken condition makes the exit code 1, though everyone finishes" with scenarios {
+  plan = "condition shelter\n{loading}  provides shelter\nartwork bust in case\n  needs shelter\n"
+  with_tool(() => {
+    expect run_command("", input: plan) == CommandResult {
+      exit_code: 1,
+      stdout: """
+        Moves
+          0:00  move 1  case enters truck
+
+        Custody of bust
+          0:00  start   in case
+          0:00  move 1  in case in truck
+
+        Broken conditions
+          bust needs shelter (line 8)
+            0:00  start   broken
+            0:00  move 1  restored when case enters truck, a moment later
+
+        1 move, ending at 0:00: 1 breach, nobody left waiting.
 
         """,
     }

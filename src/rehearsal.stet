@@ -1,17 +1,21 @@
 // Runs all the scripts of a plan together, and records what happens.
+import ./handling
 import ./minutes { Minutes }
 import ./nest { Nest, Place }
-import ./plan { Plan }
+import ./plan { Need, Plan }
 import ./stage { Move, Stage, holder_after }
 import ./timeline { Timeline, value_after }
 
 // The places around an artwork, from its holder outward.
 pub data Custody { artwork: Place, enclosing: Timeline<List<Place>> }
 
+pub data Inspection { need: Need, is_met: Timeline<Bool> }
+
 pub type Journal {
   pub readonly moves: List<Move> = [],
   times: List<Minutes> = [0],  // Of the start, and of each move.
   pub readonly custody: List<Custody>,
+  pub readonly inspections: List<Inspection>,
 
   // For proofs: where everything was at the start, and after each move.
   nests: ProofOnly<List<Nest>>,
@@ -44,17 +48,43 @@ fn Custody.new(artwork: Place, start: Nest) -> Custody {
   Custody { artwork, enclosing }
 }
 
+spec fn Inspection.is_true_to(self, plan: Plan, nests: [Nest]) -> Bool {
+  @is_met.looks == nests.size and every move in 0..nests.size {
+    value_after(@is_met.changes, move) == handling.is_met(plan, nests[move], @need)
+  }
+}
+
+fn Inspection.new(plan: Plan, need: Need) -> Inspection {
+  claim result.need == need and result.is_true_to(plan, [plan.start])
+
+  var is_met = Timeline<Bool>.new()
+  is_met.record(handling.check(plan, plan.start, need))
+  Inspection { need, is_met }
+}
+
+// How many times the need went from met, or from the start, to broken.
+pub fn Inspection.breach_count(self) -> Size { @is_met.changes.count(change => not change.value) }
+
+// Every need was checked at the start and after every move.
+spec fn Journal.has_inspected_all(self, plan: Plan) -> Bool {
+  @inspections.size == plan.needs.size and every at in 0..@inspections.size {
+    @inspections[at].need == plan.needs[at] and @inspections[at].is_true_to(plan, @nests)
+  }
+}
+
 fn Journal.new(plan: Plan) -> Journal {
-  claim result.nests == [plan.start]
+  claim result.nests == [plan.start] and result.has_inspected_all(plan)
 
   Journal {
     custody: plan.artworks().map(artwork => Custody.new(artwork, plan.start)),
+    inspections: plan.needs.map(need => Inspection.new(plan, need)),
     nests: proof_only([plan.start]),
   }
 }
 
-fn Journal.record(edit self, move: Move, time: Minutes, nest: Nest) {
-  proved require leads_to(@nests[@moves.size], move, nest)
+fn Journal.record(edit self, plan: Plan, move: Move, time: Minutes, nest: Nest) {
+  proved require leads_to(@nests[@moves.size], move, nest) and @has_inspected_all(plan)
+  claim @has_inspected_all(plan)
   claim @moves == old @moves + [move] and identical(@nests, old @nests + [nest])
 
   spec after = @nests + [nest]
@@ -63,6 +93,17 @@ fn Journal.record(edit self, move: Move, time: Minutes, nest: Nest) {
     invariant every left in at..@custody.size { @custody[left].is_true_to(@nests) }
 
     @custody[at].enclosing.record(nest.enclosing(@custody[at].artwork))
+  }
+
+  for at in 0..@inspections.size {
+    invariant every any_at in 0..@inspections.size {
+      @inspections[any_at].need == plan.needs[any_at]
+    }
+
+    invariant every done in 0..at { @inspections[done].is_true_to(plan, after) }
+    invariant every left in at..@inspections.size { @inspections[left].is_true_to(plan, @nests) }
+
+    @inspections[at].is_met.record(handling.check(plan, nest, @inspections[at].need))
   }
 
   @moves.push(move)
@@ -79,7 +120,9 @@ pub data Rehearsal {
   waiting: List<Place>,  // Those that didn't finish their scripts.
 }
 
-pub fn Rehearsal.went_well(self) -> Bool { @waiting.is_empty() }
+pub fn Rehearsal.went_well(self) -> Bool {
+  @waiting.is_empty() and @journal.inspections.all(inspection => inspection.breach_count() == 0)
+}
 
 pub fn rehearse(plan: Plan) -> Rehearsal {
   claim terminates
@@ -87,6 +130,14 @@ pub fn rehearse(plan: Plan) -> Rehearsal {
   // The journal covers the whole journey.
   claim result.journal.nests[0].holders == plan.start.holders
   claim result.journal.nests[result.journal.moves.size].holders == result.ending.nest.holders
+  claim result.journal.has_inspected_all(plan)
+
+  // A plan never gets the all clear if a need was unmet, however briefly.
+  claim if result.went_well() {
+    every nest in result.journal.nests {
+      every need in plan.needs { handling.is_met(plan, nest, need) }
+    }
+  }
 
   // Nobody is left waiting who could have gone on, and all who are left are named.
   claim every move: Move { not result.ending.is_agreed(plan, move) }
@@ -99,13 +150,14 @@ pub fn rehearse(plan: Plan) -> Rehearsal {
   while stage.next_event(plan) is some(event) {
     invariant journal.nests[0].holders == plan.start.holders
     invariant journal.nests[journal.moves.size].holders == stage.nest.holders
+    invariant journal.has_inspected_all(plan)
     decreases stage.steps_left(plan)
 
     match event {
       :wait_end(end) => stage.end_wait(plan, end)
       :move(move) => {
         stage.make(plan, move)
-        journal.record(move, stage.now, stage.nest)
+        journal.record(plan, move, stage.now, stage.nest)
       }
     }
   }

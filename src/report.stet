@@ -1,9 +1,9 @@
 // Puts a rehearsal into words.
 import unicode
-import ./minutes { clock }
+import ./minutes { Minutes, clock }
 import ./nest { Place }
 import ./plan { Plan, Source, Step }
-import ./rehearsal { Custody, Journal, Rehearsal }
+import ./rehearsal { Custody, Inspection, Journal, Rehearsal }
 import ./stage { Move, Stage, requested_move }
 
 pub fn describe(plan: Plan, outcome: Rehearsal) -> Text {
@@ -16,22 +16,28 @@ pub fn describe(plan: Plan, outcome: Rehearsal) -> Text {
     )
   }
 
+  text += section("Broken conditions", breach_list(plan, journal))
   text += section("Left waiting", waiting_list(plan, outcome))
   text + summary(outcome)
 }
 
 // A section with nothing to say is left out.
 fn section(title: Str, body: Str) -> Text {
-  if body.is_empty() { return "" }
-  var text = "{title}\n"
+  if body.is_empty() { "" } else { "{title}\n{indented(body)}\n" }
+}
+
+fn indented(body: Str) -> Text {
+  var text = ""
   for line in body.lines() { text.add("  {line}\n") }
-  text + "\n"
+  text
 }
 
 fn summary(outcome: Rehearsal) -> Text {
   moves = outcome.journal.moves.size.with_noun("move", "moves")
+  breaches = outcome.journal.inspections.sum(inspection => inspection.breach_count())
+  broken = if breaches == 0 { "no breaches" } else { breaches.with_noun("breach", "breaches") }
   waiting = if outcome.waiting.is_empty() { "nobody" } else { outcome.waiting.size.with_commas() }
-  "{moves}, ending at {clock(outcome.ending.now)}: {waiting} left waiting.\n"
+  "{moves}, ending at {clock(outcome.ending.now)}: {broken}, {waiting} left waiting.\n"
 }
 
 fn move_table(plan: Plan, journal: Journal) -> Text {
@@ -51,6 +57,48 @@ fn custody_table(plan: Plan, journal: Journal, custody: Custody) -> Text {
   }
 
   unicode.format_table(rows, [:right])
+}
+
+fn breach_list(plan: Plan, journal: Journal) -> Text {
+  var text = ""
+  for inspection in journal.inspections {
+    if inspection.breach_count() == 0 { continue }
+    need = inspection.need
+    text.add("{plan.name(need.place)} {need.source.text} (line {need.source.line})\n")
+    text.add(indented(breach_table(plan, journal, inspection)))
+  }
+
+  text
+}
+
+fn breach_table(plan: Plan, journal: Journal, inspection: Inspection) -> Text {
+  changes = inspection.is_met.changes
+  var rows = List<List<Text>>()
+  for at, change in changes {
+    if change.value and at == 0 { continue }
+    time = journal.time_of(change.move)
+    cause = if change.move == 0 {
+      ""
+    } else {
+      " when {sentence(plan, journal.moves[change.move - 1])}"
+    }
+
+    news = if change.value {
+      "restored{cause}, {delay(time - journal.time_of(changes[at - 1].move))} later"
+    } else if at == changes.size - 1 {
+      "broken{cause}, and never restored"
+    } else {
+      "broken{cause}"
+    }
+
+    rows.push([clock(time), occasion(change.move), news])
+  }
+
+  unicode.format_table(rows, [:right])
+}
+
+fn delay(length: Minutes) -> Text {
+  if length == 0 { "a moment" } else { minutes.describe(length) }
 }
 
 fn occasion(move: Size) -> Text {

@@ -66,3 +66,35 @@ test "a cue that never came shows where its subject ended up" {
   expect section_of("Left waiting", "site s; wait until a in s; vehicle v; crate a in v")
     == ["s is stuck at `wait until a in s` (line 2)", "a is in v"]
 }
+
+test "each breach is reported, whether it's brief, long or never mended" {
+  plan = """
+    condition cool
+    site store; provides cool; release case; admit case; release case
+    vehicle truck; provides cool; admit case; release case
+    crate case in store
+    leave store; enter truck; wait 1h; leave truck; wait 90m; enter store; leave store
+    artwork nude in case; needs cool
+    """
+  expect section_of("Broken conditions", plan) == [
+    "nude needs cool (line 20)",
+    "0:00  move 1  broken when case leaves store",
+    "0:00  move 2  restored when case enters truck, a moment later",
+    "1:00  move 3  broken when case leaves truck",
+    "2:30  move 4  restored when case enters store, 1h 30m later",
+    "2:30  move 5  broken when case leaves store, and never restored",
+  ]
+}
+
+test "opening a crate takes away its protection, and a need that's kept isn't mentioned" {
+  plan = """
+    condition damp; condition guard
+    site dock; provides damp; provides guard; open case
+    crate case in dock; blocks damp; yield to dock
+    artwork nude in case; needs guard; avoids damp
+    """
+  expect section_of("Broken conditions", plan) == [
+    "nude avoids damp (line 12)",
+    "0:00  move 1  broken when dock opens case, and never restored",
+  ]
+}

@@ -14,6 +14,8 @@ pub fn Timeline.new<T>() -> Timeline<T> {
 
 // What a reader of these changes would take the value to be just after a move.
 pub spec fn value_after<T: Copy>(changes: [Change<T>], move: Int) -> T? {
+  claim if result is some(value) { changes.any(change => change.value == value) }
+
   last = try changes.last()
   if last.move <= move { last.value } else { value_after(changes[..changes.size - 1], move) }
 }
