@@ -29,3 +29,27 @@ test "a condition to avoid is inherited in the same way" {
   expect not starts_met("site s; provides dry; crate c in s; artwork a in c; avoids dry")
   expect starts_met("site s; provides dry; crate c in s; blocks dry; artwork a in c; avoids dry")
 }
+
+// The fewest walls that the artwork `a` can allow the person `p`, or none if they're far apart.
+fn walls_apart(lines: Str) -> Int? {
+  [0, 1, 2, 3, 4, 1000].first_where(walls => starts_met("{lines}; needs p within {walls} walls"))
+}
+
+test "the walls around the artwork and around the courier both count" {
+  ferry = "vehicle f; site lounge in f; vehicle t in f; crate c in t"
+  expect walls_apart("{ferry}; person p in c; artwork a in c") == 0
+  expect walls_apart("{ferry}; person p in t; artwork a in c") == 1
+  expect walls_apart("{ferry}; person p in f; artwork a in c") == 2
+  expect walls_apart("{ferry}; person p in lounge; artwork a in c") == 3
+  expect walls_apart("{ferry}; person p in c; artwork a in f") == 2
+}
+
+test "a courier who carries the artwork is close, even outside" {
+  expect walls_apart("person p; artwork a in p") == 0
+  expect walls_apart("person p; crate c in p; artwork a in c") == 1
+}
+
+test "no number of walls makes Paris close to London, or the open road close to anything" {
+  expect walls_apart("site paris; site london; person p in paris; artwork a in london") is none
+  expect walls_apart("person p; artwork a") is none
+}

@@ -130,8 +130,16 @@ fn Parser.read_effect(edit self, verb: Str, words: [Str]) {
 }
 
 fn Parser.read_demand(self, verb: Str, words: [Str]) -> Demand {
-  condition = @condition(one_word(words, "`{verb} CONDITION`"))
-  if verb == "needs" { :present(condition) } else { :absent(condition) }
+  if verb == "avoids" {
+    return :absent(@condition(one_word(words, "`avoids CONDITION`")))
+  }
+
+  if words is [name] { return :present(@condition(name)) }
+
+  usage = expected("`needs CONDITION` or `needs NAME within NUMBER walls`")
+  [name, "within", number, "wall" | "walls"] = words else fail usage
+  walls = number.parse_digits(10) else fail usage
+  :near(@other_place(name), Int.of(walls) else fail usage)
 }
 
 fn Parser.read_action(edit self, verb: Str, words: [Str]) -> Action {

@@ -82,3 +82,10 @@ test "a misspelled or contradictory condition is refused" {
   expect mistakes_in("condition damp\ncrate a\nprovides damp\nblocks damp")
     == ["4: `a` already provides or blocks `damp`"]
 }
+
+test "a faulty distance is refused" {
+  distance = each("2", "-1 walls", "two walls", "2 miles", "99999999999999999999 walls")
+  expect mistakes_in("person p\nartwork a\nneeds p within {distance}")
+    == ["3: expected `needs CONDITION` or `needs NAME within NUMBER walls`"]
+  expect mistakes_in("artwork a\nneeds a within 1 wall") == ["2: `a` can't name itself here"]
+}

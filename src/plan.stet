@@ -36,7 +36,7 @@ pub data Party {
   blocks: List<Text> = [],
 }
 
-pub type Demand = present(Text) | absent(Text)
+pub type Demand = present(Text) | absent(Text) | near(companion: Place, walls: Int)
 
 // A handling condition, which applies for the whole journey.
 pub data Need { place: Place, demand: Demand, source: Source }

@@ -98,3 +98,16 @@ test "opening a crate takes away its protection, and a need that's kept isn't me
     "0:00  move 1  broken when dock opens case, and never restored",
   ]
 }
+
+test "a truck that leaves without the courier is a breach" {
+  plan = """
+    site depot; release truck
+    person anna in depot; wait 5m; enter truck
+    vehicle truck in depot; leave depot; admit anna
+    artwork nude in truck; needs anna within 1 wall
+    """
+  expect section_of("Broken conditions", plan) == [
+    "nude needs anna within 1 wall (line 10)",
+    "0:00  move 1  broken when truck leaves depot, and never restored",
+  ]
+}
