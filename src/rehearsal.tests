@@ -1,3 +1,4 @@
+import ./model
 import ./parser
 
 // Plans here are written with semicolons between their lines.
@@ -5,10 +6,14 @@ fn read(lines: Str) -> Plan { parser.parse(lines.replace(";", "\n")) }
 
 fn moves_of(lines: Str) -> List<Text> {
   plan = read(lines)
-  rehearse(plan).journal.moves.map(move => {
-    "{plan.name(move.actor)} {move.verb.name} {plan.name(move.partner)}"
-  })
+  rehearse(plan).journal.moves.map(move => sentence(plan, move))
 }
+
+fn sentence(plan: Plan, move: Move) -> Text {
+  "{plan.name(move.actor)} {move.verb.name} {plan.name(move.partner)}"
+}
+
+fn names(plan: Plan, places: [Place]) -> List<Text> { places.map(place => "{plan.name(place)}") }
 
 test "a move needs both sides" {
   expect moves_of("crate a; enter b; vehicle b; admit a") == ["a enters b"]
@@ -91,4 +96,39 @@ test "a cue is noticed even if the next move undoes it" {
 test "the clock can run to its very end" {
   expect times_of("crate a; wait 9223372036854775807m; enter b; vehicle b; admit a")
     == [Int.max_value()]
+}
+
+fn value_at<T: Copy>(timeline: Timeline<T>, move: Int) -> T {
+  change = timeline.changes.last_where(change => change.move <= move) else panic("it has a start")
+  change.value
+}
+
+fn as_model_outcome(plan: Plan, outcome: Rehearsal) -> model.Outcome {
+  journal = outcome.journal
+  snapshots = List.filled_by(journal.moves.size + 1, at => model.Snapshot {
+    time: journal.time_of(at),
+    move: if at == 0 { "" } else { sentence(plan, journal.moves[at - 1]) },
+    artworks: journal.custody.map(custody => names(plan, value_at(custody.enclosing, at))),
+    needs_met: journal.inspections.map(inspection => value_at(inspection.is_met, at)),
+  })
+
+  model.Outcome { snapshots, end_time: outcome.ending.now, waiting: names(plan, outcome.waiting) }
+}
+
+test "a rehearsal agrees with the model after every move" (seed: Int) {
+  world = model.random_world(seed)
+  plan = parser.parse(world.plan_text())
+  outcome = rehearse(plan)
+  expected = world.run()
+  expect as_model_outcome(plan, outcome) == expected
+
+  all_met = expected.snapshots.all(snapshot => not snapshot.needs_met.has(false))
+  expect outcome.went_well() == (all_met and expected.waiting.is_empty())
+}
+
+test "the random plans include long journeys that finish, and ones that get stuck" {
+  outcomes = List.filled_by(100, seed => model.random_world(seed).run())
+  long = outcomes.filter(outcome => outcome.snapshots.size > 10)
+  expect long.count(outcome => outcome.waiting.is_empty()) >= 10
+  expect long.count(outcome => not outcome.waiting.is_empty()) >= 10
 }
