@@ -95,3 +95,34 @@ test "a reader that goes away ends the tool with 141" with scenarios {
     expect process.wait_for_exit(1m) == 141
   })
 }
+
+const loan: [u8] = embed "../examples/loan.plan"
+const loan_report: [u8] = embed "../examples/loan.out"
+const mishap: [u8] = embed "../examples/mishap.plan"
+const mishap_report: [u8] = embed "../examples/mishap.out"
+
+test "the examples print their reports" with scenarios {
+  with_tool(() => {
+    expect run_command("", input: loan) == CommandResult { stdout: loan_report.utf8_lossy() }
+    expect run_command("", input: mishap)
+      == CommandResult { exit_code: 1, stdout: mishap_report.utf8_lossy() }
+  })
+}
+
+// Each pair puts one line of the example in another's place, or one word in another's place.
+test "a garbled plan is refused or rehearsed, without a panic" (
+  line_slips: List<(u8, u8)>,
+  word_slip: (u16, u16)?,
+) {
+  var lines = loan.utf8_lossy().lines().map(line => "{line}")
+  for (to, from) in line_slips { lines[Int(to) % lines.size] = lines[Int(from) % lines.size] }
+  var words = lines.join(" \n ").split(' ').map(word => "{word}")
+  if word_slip is some((to, from)) { words[Int(to) % words.size] = words[Int(from) % words.size] }
+
+  plan = parser.parse(words.join(" ")) catch e {
+    expect not e.mistakes.is_empty()
+    return
+  }
+
+  expect report.describe(plan, rehearsal.rehearse(plan)).ends_with("left waiting.\n")
+}
