@@ -23,7 +23,9 @@ type Parser {
 const reserved_words: List<Text> = ["anyone", "in", "not", "outside"]
 
 pub fn parse(text: Str) -> Plan {
-  lines = text.trim_prefix("\u{feff}").lines().map(line => line.cut('#').0.words().list())
+  // A lone CR ends a line too, or a comment could swallow the whole plan and get it the all clear.
+  plain = text.trim_prefix("\u{feff}").replace("\r\n", "\n").replace("\r", "\n")
+  lines = plain.lines().map(line => line.cut('#').0.words().list())
   var parser = Parser { declarations: find_declarations(lines), conditions: find_conditions(lines) }
   var mistakes = List<Mistake>()
   for index, words in lines {

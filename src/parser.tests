@@ -32,6 +32,11 @@ test "a byte-order mark, tabs and CR LF are read past" {
   expect actions(plan.parties[0]) == [:admit(:only(1))]
 }
 
+test "a comment ends with its line, however lines end" {
+  end = each("\n", "\r\n", "\r")
+  expect mistakes_in("# A loan.{end}fly{end}") == ["2: no statement begins with `fly`"]
+}
+
 test "a faulty declaration is refused" {
   expect mistakes_in("crate") == ["1: expected `crate NAME` or `crate NAME in PLACE`"]
   expect mistakes_in("site a\ncrate b on a")
