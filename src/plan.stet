@@ -50,6 +50,8 @@ pub data Plan {
 pub fn Plan.name(self, place: Place) -> Str { @parties[place].name }
 
 pub fn Plan.artworks(self) -> List<Place> {
+  claim every place in 0..@parties.size { result.has(place) == (@parties[place].kind == :artwork) }
+
   var places = List<Place>()
   for place, party in @parties {
     if party.kind == :artwork { places.push(place) }

@@ -72,7 +72,10 @@ spec fn Journal.has_inspected_all(self, plan: Plan) -> Bool {
   }
 }
 
+spec fn Journal.artworks(self) -> [Place] { @custody.map(custody => custody.artwork) }
+
 fn Journal.new(plan: Plan) -> Journal {
+  claim result.artworks() == plan.artworks()
   claim result.nests == [plan.start] and result.has_inspected_all(plan)
 
   Journal {
@@ -84,11 +87,15 @@ fn Journal.new(plan: Plan) -> Journal {
 
 fn Journal.record(edit self, plan: Plan, move: Move, time: Minutes, nest: Nest) {
   proved require leads_to(@nests[@moves.size], move, nest) and @has_inspected_all(plan)
-  claim @has_inspected_all(plan)
+  claim @has_inspected_all(plan) and @artworks() == (old self).artworks()
   claim @moves == old @moves + [move] and identical(@nests, old @nests + [nest])
 
   spec after = @nests + [nest]
   for at in 0..@custody.size {
+    invariant every other in 0..@custody.size {
+      @custody[other].artwork == (old @custody)[other].artwork
+    }
+
     invariant every done in 0..at { @custody[done].is_true_to(after) }
     invariant every left in at..@custody.size { @custody[left].is_true_to(@nests) }
 
@@ -96,9 +103,7 @@ fn Journal.record(edit self, plan: Plan, move: Move, time: Minutes, nest: Nest) 
   }
 
   for at in 0..@inspections.size {
-    invariant every any_at in 0..@inspections.size {
-      @inspections[any_at].need == plan.needs[any_at]
-    }
+    invariant every other in 0..@inspections.size { @inspections[other].need == plan.needs[other] }
 
     invariant every done in 0..at { @inspections[done].is_true_to(plan, after) }
     invariant every left in at..@inspections.size { @inspections[left].is_true_to(plan, @nests) }
@@ -127,10 +132,11 @@ pub fn Rehearsal.went_well(self) -> Bool {
 pub fn rehearse(plan: Plan) -> Rehearsal {
   claim terminates
 
-  // The journal covers the whole journey.
+  // The journal covers the whole journey, every need and every artwork.
   claim result.journal.nests[0].holders == plan.start.holders
   claim result.journal.nests[result.journal.moves.size].holders == result.ending.nest.holders
   claim result.journal.has_inspected_all(plan)
+  claim result.journal.artworks() == plan.artworks()
 
   // A plan never gets the all clear if a need was unmet, however briefly.
   claim if result.went_well() {
@@ -151,6 +157,7 @@ pub fn rehearse(plan: Plan) -> Rehearsal {
     invariant journal.nests[0].holders == plan.start.holders
     invariant journal.nests[journal.moves.size].holders == stage.nest.holders
     invariant journal.has_inspected_all(plan)
+    invariant journal.artworks() == plan.artworks()
     decreases stage.steps_left(plan)
 
     match event {
