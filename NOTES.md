@@ -18,3 +18,17 @@ SPEC.md is a brief, so these are decisions that the owner may want to change.
 4. A broken handling condition is always reported, even if the very next move mends it.
 5. The custody history shows every change in what encloses an artwork.
 6. The rehearsal always ends, and only when nobody can go on. Whoever is left waiting is named.
+
+## Other rules
+- A plan with any mistake isn't rehearsed. Every faulty line is reported, with its number.
+- Names are compared exactly, so case matters. No place can be named `anyone`, `in`, `not` or `outside`.
+- A place can't name itself as its partner or companion, or have two `provides` or `blocks` lines for one condition.
+- A plan is UTF-8, and its statements can't hold control characters. Lines may end in LF, CR LF or CR.
+- A plan is refused if its waits add up to more than 2^63 - 1 minutes.
+- A place doesn't get a condition that it provides itself.
+- Any two places that are both directly outside are side by side, however long they have traveled.
+- Waits that are over end before the next move, so `wait until` notices even a brief cue. The cue may have passed by the time the next step is taken.
+- The clock runs on only when nothing can move. The ending time includes waits after the last move.
+- A consent that's never used counts as being left waiting.
+- A breach is one unbroken stretch in which a need isn't met. A section of the report with nothing to say is left out.
+- An empty plan is valid, and goes well.
