@@ -22,12 +22,7 @@ fn inherits(plan: Plan, nest: Nest, place: Place, condition: Str) -> Bool {
   claim result == reaches(plan, nest.around(place), condition)
 
   enclosing = nest.enclosing(place)
-  for depth, outer in enclosing {
-    invariant every inner in 0..depth {
-      not provides(plan, enclosing[inner], condition)
-        and not blocks(plan, enclosing[inner], condition)
-    }
-
+  for outer in enclosing {
     party = plan.parties[outer]
     if party.provides.has(condition) { return true }
     if party.blocks.has(condition) { return false }

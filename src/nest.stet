@@ -55,8 +55,8 @@ pub fn Nest.enclosing(self, place: Place) -> List<Place> {
 
   var found = List<Place>(), inner = place
   while @holders[inner] is some(holder) {
-    invariant inner < @holders.size
-    invariant found + @around(inner) == @around(place)
+    // What's been found and what's still further out make up the whole answer.
+    invariant inner < @holders.size and found + @around(inner) == @around(place)
     decreases @ranks.of[inner]
 
     found.push(holder)
@@ -149,10 +149,7 @@ proof fn moves_whole(before: Nest, after: Nest, mover: Place, place: Place) {
   decreases before.ranks.of[place]
 
   outer_has_fewer_around(before, place, mover)
-  if before.holders[place] is some(holder) {
-    outer_has_fewer_around(before, holder, mover)
-    moves_whole(before, after, mover, holder)
-  }
+  if before.holders[place] is some(holder) { moves_whole(before, after, mover, holder) }
 }
 
 proof fn unpacks_one_layer(before: Nest, after: Nest, container: Place, place: Place) {

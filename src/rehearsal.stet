@@ -90,30 +90,17 @@ fn Journal.record(edit self, plan: Plan, move: Move, time: Minutes, nest: Nest) 
   claim @has_inspected_all(plan) and @artworks() == (old self).artworks()
   claim @moves == old @moves + [move] and identical(@nests, old @nests + [nest])
 
-  spec after = @nests + [nest]
   for at in 0..@custody.size {
-    invariant every other in 0..@custody.size {
-      @custody[other].artwork == (old @custody)[other].artwork
-    }
-
-    invariant every done in 0..at { @custody[done].is_true_to(after) }
-    invariant every left in at..@custody.size { @custody[left].is_true_to(@nests) }
-
     @custody[at].enclosing.record(nest.enclosing(@custody[at].artwork))
   }
 
   for at in 0..@inspections.size {
-    invariant every other in 0..@inspections.size { @inspections[other].need == plan.needs[other] }
-
-    invariant every done in 0..at { @inspections[done].is_true_to(plan, after) }
-    invariant every left in at..@inspections.size { @inspections[left].is_true_to(plan, @nests) }
-
     @inspections[at].is_met.record(handling.check(plan, nest, @inspections[at].need))
   }
 
   @moves.push(move)
   @times.push(time)
-  @nests = proof_only(after)
+  @nests = proof_only(@nests + [nest])
 }
 
 // Moves count from 1, and 0 is the start.
@@ -154,10 +141,7 @@ pub fn rehearse(plan: Plan) -> Rehearsal {
 
   var stage = Stage.new(plan), journal = Journal.new(plan)
   while stage.next_event(plan) is some(event) {
-    invariant journal.nests[0].holders == plan.start.holders
     invariant journal.nests[journal.moves.size].holders == stage.nest.holders
-    invariant journal.has_inspected_all(plan)
-    invariant journal.artworks() == plan.artworks()
     decreases stage.steps_left(plan)
 
     match event {

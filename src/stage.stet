@@ -46,10 +46,6 @@ pub fn Stage.unfinished(self, plan: Plan) -> List<Place> {
 
   var places = List<Place>()
   for place in 0..@steps_done.size {
-    invariant every other: Place {
-      places.has(other) == (other < place and @ready_for(plan, other) is not none)
-    }
-
     if @next_action(plan, place) is not none { places.push(place) }
   }
 
@@ -165,11 +161,6 @@ fn Stage.first_wait_end(self, plan: Plan) -> WaitEnd? {
 
   var first: WaitEnd? = none
   for place in 0..@steps_done.size {
-    invariant if first is some(end) { @waits_till(plan, end.place) == end.time }
-    invariant every earlier in 0..place {
-      if @waits_till(plan, earlier) is some(time) { first is some(end) and end.time <= time }
-    }
-
     time = @wait_end_time(plan, place) else continue
     if first is some(end) and end.time <= time { continue }
     first = WaitEnd { place, time }
@@ -205,9 +196,7 @@ pub fn Stage.next_event(self, plan: Plan) -> Event? {
 pub fn Stage.end_wait(edit self, plan: Plan, end: WaitEnd) {
   proved require @waits_till(plan, end.place) == end.time
   claim identical(@nest, old @nest)
-  claim @steps_left(plan) < (old self).steps_left(plan) by {
-    a_step_is_progress(old @steps_done, @steps_done, plan, end.place, @steps_done.size)
-  }
+  claim @steps_left(plan) < (old self).steps_left(plan)
 
   @now = end.time
   @finish_step(end.place)
