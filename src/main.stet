@@ -30,7 +30,8 @@ fn main() -> u8 {
   text = input.utf8() else return complain(bad_plan, "the plan isn't UTF-8 text")
   plan = parser.parse(text) catch e {
     for mistake in e.mistakes {
-      io.print_error("rehearse: line {mistake.line}: {mistake.message}")
+      // A message may quote the plan, and `print_error` alone would let color codes through.
+      io.print_error("rehearse: line {mistake.line}: {system.unquoted_line(mistake.message)}")
     }
 
     return bad_plan

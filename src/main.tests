@@ -83,8 +83,14 @@ test "a plan that can't be read makes the exit code 2, and nothing is rehearsed"
 }
 
 test "a mistake can't send control characters to the terminal" with scenarios {
+  code = each("\u{1b}[2J", "\u{1b}[8m", "\u{9b}8m", "\u{202e}")
+
+  // In the last plan, the mistake on line 4 quotes a name from line 2.
+  plan = each("@", "crate a\nenter @", "condition c\ncrate @\nprovides c\nblocks c")
   with_tool(() => {
-    expect not run_command("", input: "\u{1b}[2J").stderr.has(0x1b)
+    result = run_command("", input: plan.replace("@", code))
+    expect result.exit_code == 2
+    expect result.stderr.chars.all(char => char == '\n' or not char.is_unsafe_to_print())
   })
 }
 
