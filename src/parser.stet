@@ -1,8 +1,8 @@
 // Reads a plan. Each line is one statement, which its first word identifies, and belongs to the
 // nearest declaration above it. Indentation means nothing.
 import ./minutes { Minutes }
-import ./nest { Nest, Place }
-import ./plan { Action, Cue, Demand, Kind, Need, Partner, Party, Plan, Source, Step }
+import ./nest { Place }
+import ./plan { Action, Cue, Demand, Kind, Need, Partner, Plan, Source, Step }
 
 pub data Mistake { line: Int, message: Text }
 
@@ -16,7 +16,7 @@ data Declaration { place: Place, line: Int }
 type Parser {
   declarations: Map<Text, Declaration>,
   conditions: Set<Text>,
-  plan: Plan = Plan { parties: [], start: Nest.new() },
+  plan: Plan = Plan.new(),
   total_wait: Minutes = 0,  // The clock can't pass this, so it can't overflow either.
 }
 
@@ -74,11 +74,11 @@ fn Parser.read_line(edit self, words: [Str], source: Source) {
       "provides" | "blocks" => @read_effect(verb, rest)
       "needs" | "avoids" => {
         demand = @read_demand(verb, rest)
-        @plan.needs.push(Need { place: @current(), demand, source })
+        @plan.add_need(Need { place: @current(), demand, source })
       }
       else => {
         action = @read_action(verb, rest)
-        @plan.parties[@current()].script.push(Step { action, source })
+        @plan.add_step(@current(), Step { action, source })
       }
     }
   }
@@ -98,13 +98,12 @@ fn Parser.declare(edit self, kind: Kind, words: [Str], line: Int) {
   }
 
   // Even a faulty declaration adds its place, so that the lines below it are judged fairly.
-  @plan.parties.push(Party { name, kind })
   holder = @read_holder(words[1..], line, usage) catch e {
-    @plan.start.add(none)
+    @plan.add_place(name, kind, none)
     fail e
   }
 
-  @plan.start.add(holder)
+  @plan.add_place(name, kind, holder)
   if reserved_words.any(word => word == name) {
     fail BadLine { message: "`{name}` is a word of the language, so it can't be a name" }
   }
@@ -123,12 +122,13 @@ fn Parser.read_holder(self, words: [Str], line: Int, usage: BadLine) -> Place? {
 
 fn Parser.read_effect(edit self, verb: Str, words: [Str]) {
   condition = @condition(one_word(words, "`{verb} CONDITION`"))
-  edit party = @plan.parties[@current()]
+  place = @current()
+  party = @plan.parties[place]
   if party.provides.has(condition) or party.blocks.has(condition) {
     fail BadLine { message: "`{party.name}` already provides or blocks `{condition}`" }
   }
 
-  if verb == "provides" { party.provides.push(condition) } else { party.blocks.push(condition) }
+  if verb == "provides" { @plan.provide(place, condition) } else { @plan.block(place, condition) }
 }
 
 fn Parser.read_demand(self, verb: Str, words: [Str]) -> Demand {

@@ -1,3 +1,5 @@
+import ./plan { Party }
+
 fn actions(party: Party) -> List<Action> { party.script.map(step => step.action) }
 
 fn mistakes_in(text: Str) -> List<Text> {

@@ -41,11 +41,37 @@ pub type Demand = present(Text) | absent(Text) | near(companion: Place, walls: I
 // A handling condition, which applies for the whole journey.
 pub data Need { place: Place, demand: Demand, source: Source }
 
-pub data Plan {
-  parties: List<Party>,  // There's one for each place.
-  start: Nest,
-  needs: List<Need> = [],
+pub type Plan {
+  pub readonly parties: List<Party> = [],
+  pub readonly start: Nest = Nest.new(),
+  pub readonly needs: List<Need> = [],
 }
+  // The parties and the starting nest are the same places.
+  claim @parties.size == @start.holders.size
+
+pub fn Plan.new() -> Plan { Plan {} }
+
+// This is the only way to add a place, so its party and its holder get the same number.
+pub fn Plan.add_place(edit self, name: Str, kind: Kind, holder: Place?) {
+  require if holder is some(place) { place < @parties.size }
+  claim @parties == old @parties + [Party { name, kind }]
+  claim @start.holders == old @start.holders + [holder]
+
+  @parties.push(Party { name, kind })
+  @start.add(holder)
+}
+
+pub fn Plan.add_step(edit self, place: Place, take step: Step) { @parties[place].script.push(step) }
+
+pub fn Plan.provide(edit self, place: Place, condition: Str) {
+  @parties[place].provides.push(condition)
+}
+
+pub fn Plan.block(edit self, place: Place, condition: Str) {
+  @parties[place].blocks.push(condition)
+}
+
+pub fn Plan.add_need(edit self, take need: Need) { @needs.push(need) }
 
 pub fn Plan.name(self, place: Place) -> Str { @parties[place].name }
 
