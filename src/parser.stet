@@ -25,10 +25,28 @@ const reserved_words: List<Text> = ["anyone", "in", "not", "outside"]
 pub fn parse(text: Str) -> Plan {
   // A lone CR ends a line too, or a comment could swallow the whole plan and get it the all clear.
   plain = text.trim_prefix("\u{feff}").replace("\r\n", "\n").replace("\r", "\n")
-  lines = plain.lines().map(line => line.cut('#').0.words().list())
+  read_plan(plain.lines().map(line => line.cut('#').0.words().list()))
+}
+
+// Each line is a list of its words.
+fn read_plan(lines: [List<Str>]) -> Plan {
+  // The places are those that the lines declare, in order, and each starts where its line says.
+  claim if succeeds { are_as_declared(result, lines) }
+
+  // Scripts and needs get their numbers from `find_declarations`, so a name has to have the same
+  // number there as in the plan.
+  claim if succeeds {
+    every name, declared in find_declarations(lines) { is_named(result, declared.place, name) }
+  }
+
   var parser = Parser { declarations: find_declarations(lines), conditions: find_conditions(lines) }
   var mistakes = List<Mistake>()
+  spec declarations = parser.declarations
   for index, words in lines {
+    invariant identical(parser.declarations, declarations)
+    invariant has_reached(parser.plan, declarations, index)
+    invariant if mistakes.is_empty() { are_as_declared(parser.plan, lines[..index]) }
+
     if words.is_empty() { continue }
     source = Source { line: index + 1, text: words.join(" ") }
     parser.read_line(words, source) catch e {
@@ -42,8 +60,20 @@ pub fn parse(text: Str) -> Plan {
 
 // Numbers the places first, so that a script can name one that's declared further down.
 fn find_declarations(lines: [List<Str>]) -> Map<Text, Declaration> {
+  claim are_in_order(result)
+  claim every name, declared in result {
+    lines.get(declared.line - 1) is some(words) and is_declaration(words) and words[1] == name
+  }
+
   var declarations = Map<Text, Declaration>()
   for index, words in lines {
+    invariant are_in_order(declarations)
+    invariant every name, declared in declarations {
+      1 <= declared.line <= index
+        and is_declaration(lines[declared.line - 1])
+        and lines[declared.line - 1][1] == name
+    }
+
     [kind, name, ..] = words else continue
     if Kind.from_name(kind) is not none and not declarations.has(name) {
       declarations[name] = Declaration { place: declarations.size, line: index + 1 }
@@ -64,6 +94,18 @@ fn find_conditions(lines: [List<Str>]) -> Set<Text> {
 }
 
 fn Parser.read_line(edit self, words: [Str], source: Source) {
+  claim identical(@declarations, old @declarations)
+  claim keeps_places(old @plan, @plan)
+
+  // A name's first declaration adds its place, even if it's faulty, and no other line adds one.
+  spec next = old @plan.parties.size
+  spec is_first = is_declaration(words) and (old @declarations).get(words[1])?.line == source.line
+  claim @plan.parties.size == if is_first { next + 1 } else { next }
+  claim if is_first { is_named(@plan, next, words[1]) }
+
+  spec was_in_step = has_reached(old @plan, old @declarations, source.line - 1)
+  claim if succeeds and is_declaration(words) and was_in_step { is_as_declared(@plan, next, words) }
+
   verb = words[0]
   rest = words[1..]
   if Kind.from_name(verb) is some(kind) {
@@ -213,3 +255,57 @@ fn one_word(words: [Str], usage: Str) -> Str {
 }
 
 fn expected(usage: Str) -> BadLine { BadLine { message: "expected {usage}" } }
+
+spec fn is_declaration(words: [Str]) -> Bool {
+  words.size >= 2 and Kind.from_name(words[0]) is not none
+}
+
+spec fn is_named(plan: Plan, place: Int, name: [u8]) -> Bool {
+  plan.parties.get(place) is some(party) and party.name.bytes == name
+}
+
+// The place has the kind, the name and the holder that a line gives it.
+spec fn is_as_declared(plan: Plan, place: Int, words: [Str]) -> Bool {
+  is_declaration(words)
+    and is_named(plan, place, words[1])
+    and Kind.from_name(words[0]) == plan.parties[place].kind
+    and match plan.start.holders[place] {
+      none => words.size == 2
+      some(holder) => words.size == 4 and is_named(plan, holder, words[3])
+    }
+}
+
+spec fn are_as_declared(plan: Plan, lines: [List<Str>]) -> Bool {
+  declared = lines.filter(words => is_declaration(words))
+  plan.parties.size == declared.size
+    and every place in 0..declared.size { is_as_declared(plan, place, declared[place]) }
+}
+
+// Places are numbered from 0, in the order of their lines.
+spec fn are_in_order(declarations: Map<Text, Declaration>) -> Bool {
+  entries = declarations.entry_list()
+  every a in 0..entries.size {
+    entries[a].value.place == a
+      and every b in a + 1..entries.size { entries[a].value.line < entries[b].value.line }
+  }
+}
+
+// The plan has just the places that are declared up to this line, under their own numbers.
+spec fn has_reached(plan: Plan, declarations: Map<Text, Declaration>, line: Int) -> Bool {
+  plan.parties.size <= declarations.size and every name, declared in declarations {
+    if declared.line <= line {
+      is_named(plan, declared.place, name)
+    } else {
+      declared.place >= plan.parties.size
+    }
+  }
+}
+
+// No place has been removed, renamed or given another kind or holder.
+spec fn keeps_places(before: Plan, after: Plan) -> Bool {
+  before.parties.size <= after.parties.size and every place in 0..before.parties.size {
+    after.parties[place].name == before.parties[place].name
+      and after.parties[place].kind == before.parties[place].kind
+      and after.start.holders[place] == before.start.holders[place]
+  }
+}
