@@ -12,6 +12,14 @@ pub data WaitEnd { place: Place, time: Minutes }
 
 pub type Event = move(Move) | wait_end(WaitEnd)
 
+// Whether an event uses up a step of this place's script.
+pub spec fn Event.involves(self, place: Int) -> Bool {
+  match self {
+    :move(move) => place == move.actor or place == move.partner
+    :wait_end(end) => place == end.place
+  }
+}
+
 pub type Stage {
   pub readonly nest: Nest,
   pub readonly steps_done: List<Size>,     // For each place, how far it is through its script.
@@ -19,10 +27,12 @@ pub type Stage {
   pub readonly now: Minutes = 0,
 }
   claim @steps_done.size == @nest.holders.size and @step_began.size == @nest.holders.size
+  claim every began in @step_began { began <= @now }
 
 pub fn Stage.new(plan: Plan) -> Stage {
   claim result.nest.holders == plan.start.holders
   claim every done in result.steps_done { done == 0 }
+  claim result.now == 0 and result.is_on_time(plan)
 
   count = plan.start.holders.size
   Stage { nest: plan.start, steps_done: List.filled(count, 0), step_began: List.filled(count, 0) }
@@ -169,9 +179,58 @@ fn Stage.first_wait_end(self, plan: Plan) -> WaitEnd? {
   first
 }
 
-// Waits that are over end before anything moves, so no cue is too brief to be noticed. The clock
-// runs on only when nothing can move.
+// The clock hasn't passed the end of anyone's wait.
+pub spec fn Stage.is_on_time(self, plan: Plan) -> Bool {
+  every place in 0..@steps_done.size {
+    if @waits_till(plan, place) is some(time) { time >= @now }
+  }
+}
+
+// The rule of order. Waits that are over end before anything moves, so no cue is too brief to be
+// noticed. Of the moves that are agreed, the one whose actor is declared first goes first. The
+// clock runs on only when nothing can move, and only as far as the end of the next wait.
+pub spec fn Stage.is_due(self, plan: Plan, event: Event) -> Bool {
+  match event {
+    :move(move) => @is_agreed(plan, move)
+      and (every other: Move {
+        if @is_agreed(plan, other) { move.actor <= other.actor }
+      })
+      and every place: Place {
+        if @waits_till(plan, place) is some(time) { time > @now }
+      }
+    :wait_end(end) => @waits_till(plan, end.place) == end.time
+      and (end.time <= @now or every move: Move { not @is_agreed(plan, move) })
+      and every place: Place {
+        if @waits_till(plan, place) is some(time) { time >= end.time }
+      }
+  }
+}
+
+// All that an event does. Each place that it involves goes on to its next step, and no other does.
+// A move takes no time, and the end of a wait moves nothing.
+pub spec fn Stage.leads_to(self, event: Event, after: Stage) -> Bool {
+  holders = @nest.holders
+  after.steps_done.size == holders.size
+    and match event {
+      :move(move) => after.now == @now
+        and move.partner < holders.size
+        and every place in 0..holders.size {
+          after.nest.holders[place] == holder_after(holders, move, place)
+        }
+      :wait_end(end) => after.now == end.time and after.nest.holders == holders
+    }
+    and every place in 0..holders.size {
+      if event.involves(place) {
+        after.steps_done[place] == @steps_done[place] + 1 and after.step_began[place] == after.now
+      } else {
+        after.steps_done[place] == @steps_done[place]
+          and after.step_began[place] == @step_began[place]
+      }
+    }
+}
+
 pub fn Stage.next_event(self, plan: Plan) -> Event? {
+  claim if result is some(event) { @is_due(plan, event) }
   claim if result is some(:move(move)) { @is_agreed(plan, move) }
   claim if result is some(:wait_end(end)) { @waits_till(plan, end.place) == end.time }
   claim every move: Move {
@@ -194,7 +253,9 @@ pub fn Stage.next_event(self, plan: Plan) -> Event? {
 }
 
 pub fn Stage.end_wait(edit self, plan: Plan, end: WaitEnd) {
-  proved require @waits_till(plan, end.place) == end.time
+  proved require @is_due(plan, :wait_end(end)) and @is_on_time(plan)
+  claim (old self).leads_to(:wait_end(end), self)
+  claim @now >= old @now and @is_on_time(plan)
   claim identical(@nest, old @nest)
   claim @steps_left(plan) < (old self).steps_left(plan)
 
@@ -222,6 +283,8 @@ pub spec fn holder_after(holders: [Place?], move: Move, place: Int) -> Place? {
 // This is the only way to move anything, and each caller has to prove that both sides agreed.
 pub fn Stage.make(edit self, plan: Plan, move: Move) {
   proved require @is_agreed(plan, move)
+  claim (old self).leads_to(:move(move), self)
+  claim if (old self).is_on_time(plan) { @is_on_time(plan) }
   claim @steps_done.size == old @steps_done.size
   claim every place in 0..@steps_done.size {
     @nest.holders[place] == holder_after(old @nest.holders, move, place)
