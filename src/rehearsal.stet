@@ -1,5 +1,6 @@
 // Runs all the scripts of a plan together, and records what happens.
 import ./handling
+import ./history { History }
 import ./minutes { Minutes }
 import ./nest { Nest, Place }
 import ./plan { Need, Plan }
@@ -20,7 +21,8 @@ pub type Journal {
   // For proofs: where everything was at the start, and after each move.
   nests: ProofOnly<List<Nest>>,
 }
-  claim @nests.size == @moves.size + 1
+  claim @nests.size == @moves.size + 1 and @times.size == @moves.size + 1
+  claim @times[0] == 0 and @times.is_sorted()
   claim every at in 0..@moves.size { leads_to(@nests[at], @moves[at], @nests[at + 1]) }
 
   // The custody history is true after every move.
@@ -74,6 +76,16 @@ spec fn Journal.has_inspected_all(self, plan: Plan) -> Bool {
 
 spec fn Journal.artworks(self) -> [Place] { @custody.map(custody => custody.artwork) }
 
+// The journal has every move that was made and no other, in order, each with its time.
+spec fn Journal.tells(self, history: History) -> Bool {
+  made = history.moves()
+  @moves.size == made.size and every at in 0..made.size {
+    made[at].event == :move(@moves[at])
+      and made[at].before.now == @time_of(at + 1)
+      and made[at].before.nest.holders == @nests[at].holders
+  }
+}
+
 fn Journal.new(plan: Plan) -> Journal {
   claim result.artworks() == plan.artworks()
   claim result.nests == [plan.start] and result.has_inspected_all(plan)
@@ -87,8 +99,10 @@ fn Journal.new(plan: Plan) -> Journal {
 
 fn Journal.record(edit self, plan: Plan, move: Move, time: Minutes, nest: Nest) {
   proved require leads_to(@nests[@moves.size], move, nest) and @has_inspected_all(plan)
+  proved require time >= @times[@moves.size]
   claim @has_inspected_all(plan) and @artworks() == (old self).artworks()
   claim @moves == old @moves + [move] and identical(@nests, old @nests + [nest])
+  claim @times == old @times + [time]
 
   for at in 0..@custody.size {
     @custody[at].enclosing.record(nest.enclosing(@custody[at].artwork))
@@ -110,6 +124,7 @@ pub data Rehearsal {
   journal: Journal,
   ending: Stage,
   waiting: List<Place>,  // Those that didn't finish their scripts.
+  history: ProofOnly<History>,
 }
 
 pub fn Rehearsal.went_well(self) -> Bool {
@@ -118,6 +133,11 @@ pub fn Rehearsal.went_well(self) -> Bool {
 
 pub fn rehearse(plan: Plan) -> Rehearsal {
   claim terminates
+
+  // The journal's moves are just those that were made, and each was agreed and came in its turn.
+  claim result.history.follows_rules(plan) and identical(result.history.latest, result.ending)
+  claim result.journal.tells(result.history)
+  claim result.journal.times[result.journal.moves.size] <= result.ending.now
 
   // The journal covers the whole journey, every need and every artwork.
   claim result.journal.nests[0].holders == plan.start.holders
@@ -140,7 +160,11 @@ pub fn rehearse(plan: Plan) -> Rehearsal {
   }
 
   var stage = Stage.new(plan), journal = Journal.new(plan)
+  spec var history = History { turns: [], latest: stage }
   while stage.next_event(plan) is some(event) {
+    invariant history.follows_rules(plan) and identical(history.latest, stage)
+    invariant journal.tells(history)
+    invariant stage.is_on_time(plan) and journal.times[journal.moves.size] <= stage.now
     invariant journal.nests[journal.moves.size].holders == stage.nest.holders
     decreases stage.steps_left(plan)
 
@@ -151,7 +175,14 @@ pub fn rehearse(plan: Plan) -> Rehearsal {
         journal.record(plan, move, stage.now, stage.nest)
       }
     }
+
+    spec history = history.then(event, stage)
   }
 
-  Rehearsal { journal, ending: stage, waiting: stage.unfinished(plan) }
+  Rehearsal {
+    journal,
+    ending: stage,
+    waiting: stage.unfinished(plan),
+    history: proof_only(history),
+  }
 }

@@ -29,10 +29,12 @@ pub type Stage {
   claim @steps_done.size == @nest.holders.size and @step_began.size == @nest.holders.size
   claim every began in @step_began { began <= @now }
 
+pub spec fn Stage.is_start_of(self, plan: Plan) -> Bool {
+  @nest.holders == plan.start.holders and @now == 0 and every done in @steps_done { done == 0 }
+}
+
 pub fn Stage.new(plan: Plan) -> Stage {
-  claim result.nest.holders == plan.start.holders
-  claim every done in result.steps_done { done == 0 }
-  claim result.now == 0 and result.is_on_time(plan)
+  claim result.is_start_of(plan) and result.is_on_time(plan)
 
   count = plan.start.holders.size
   Stage { nest: plan.start, steps_done: List.filled(count, 0), step_began: List.filled(count, 0) }
