@@ -3,7 +3,7 @@ import ./handling
 import ./history { History }
 import ./minutes { Minutes }
 import ./nest { Nest, Place }
-import ./plan { Need, Plan }
+import ./plan { Action, Need, Partner, Plan }
 import ./stage { Move, Stage, holder_after }
 import ./timeline { Timeline, value_after }
 
@@ -131,6 +131,37 @@ pub fn Rehearsal.went_well(self) -> Bool {
   @waiting.is_empty() and @journal.inspections.all(inspection => inspection.breach_count() == 0)
 }
 
+// The steps that a place has got past were really taken. Its waits are over, and each of its other
+// steps is matched, in order, by one of its moves. It took part in no move but those.
+spec fn has_kept_to_script(plan: Plan, moves: [Move], stage: Stage, place: Place) -> Bool {
+  require place < plan.parties.size and place < stage.steps_done.size
+
+  script = plan.parties[place].script
+  if stage.steps_done[place] > script.size { return false }
+  done = script[..stage.steps_done[place]]
+  halves = done.filter(step => step.action is not :wait(_) | :wait_until(_))
+  own = moves.filter(move => move.actor == place or move.partner == place)
+  stage.step_began[place] >= done.sum(step => if step.action is :wait(length) { length } else { 0 })
+    and own.size == halves.size
+    and every at in 0..own.size { is_half_of(halves[at].action, place, own[at]) }
+}
+
+spec fn is_half_of(action: Action, place: Place, move: Move) -> Bool {
+  match action {
+    :enter(partner) => move == Move { actor: place, verb: :enters, partner }
+    :leave(partner) => move == Move { actor: place, verb: :leaves, partner }
+    :open(partner) => move == Move { actor: place, verb: :opens, partner }
+    :admit(to) => move.verb == :enters and is_given(to, place, move)
+    :release(to) => move.verb == :leaves and is_given(to, place, move)
+    :yield_to(to) => move.verb == :opens and is_given(to, place, move)
+    :wait(_) | :wait_until(_) => false
+  }
+}
+
+spec fn is_given(to: Partner, place: Place, move: Move) -> Bool {
+  move.partner == place and (to == :anyone or to == :only(move.actor))
+}
+
 pub fn rehearse(plan: Plan) -> Rehearsal {
   claim terminates
 
@@ -138,6 +169,11 @@ pub fn rehearse(plan: Plan) -> Rehearsal {
   claim result.history.follows_rules(plan) and identical(result.history.latest, result.ending)
   claim result.journal.tells(result.history)
   claim result.journal.times[result.journal.moves.size] <= result.ending.now
+
+  // Nobody's step is skipped, no wait is cut short, and nobody is made to do what they didn't say.
+  claim every place in 0..plan.parties.size {
+    has_kept_to_script(plan, result.journal.moves, result.ending, place)
+  }
 
   // The journal covers the whole journey, every need and every artwork.
   claim result.journal.nests[0].holders == plan.start.holders
@@ -164,6 +200,11 @@ pub fn rehearse(plan: Plan) -> Rehearsal {
   while stage.next_event(plan) is some(event) {
     invariant history.follows_rules(plan) and identical(history.latest, stage)
     invariant journal.tells(history)
+    invariant stage.steps_done.size == plan.parties.size
+    invariant every place in 0..plan.parties.size {
+      has_kept_to_script(plan, journal.moves, stage, place)
+    }
+
     invariant stage.is_on_time(plan) and journal.times[journal.moves.size] <= stage.now
     invariant journal.nests[journal.moves.size].holders == stage.nest.holders
     decreases stage.steps_left(plan)
