@@ -5,7 +5,7 @@ import ./minutes { Minutes }
 import ./nest { Nest, Place }
 import ./plan { Action, Need, Partner, Plan }
 import ./stage { Move, Stage, holder_after }
-import ./timeline { Timeline, value_after }
+import ./timeline { Timeline, is_news, value_after }
 
 // The places around an artwork, from its holder outward.
 pub data Custody { artwork: Place, enclosing: Timeline<List<Place>> }
@@ -65,7 +65,21 @@ fn Inspection.new(plan: Plan, need: Need) -> Inspection {
 }
 
 // How many times the need went from met, or from the start, to broken.
-pub fn Inspection.breach_count(self) -> Size { @is_met.changes.count(change => not change.value) }
+pub fn Inspection.breach_count(self) -> Size {
+  spec changes = @is_met.changes
+  spec moves = range_list(0, @is_met.looks)
+  claim result
+      == moves.count(move => is_news(changes, move) and value_after(changes, move) == false) by {
+    prove result == changes.count(change => value_after(changes, change.move) == false)
+    prove result
+      == changes.map(change => Int(change.move)).count(move => value_after(changes, move) == false)
+    prove result == moves
+      .filter(move => is_news(changes, move))
+      .count(move => value_after(changes, move) == false)
+  }
+
+  @is_met.changes.count(change => not change.value)
+}
 
 // Every need was checked at the start and after every move.
 spec fn Journal.has_inspected_all(self, plan: Plan) -> Bool {
@@ -186,6 +200,17 @@ pub fn rehearse(plan: Plan) -> Rehearsal {
     every nest in result.journal.nests {
       every need in plan.needs { handling.is_met(plan, nest, need) }
     }
+  }
+
+  // Nor is there a false alarm.
+  claim if result.waiting.is_empty() and not result.went_well() {
+    any nest in result.journal.nests {
+      any need in plan.needs { not handling.is_met(plan, nest, need) }
+    }
+  }
+
+  claim if result.went_well() {
+    every place: Place { result.ending.ready_for(plan, place) is none }
   }
 
   // Nobody is left waiting who could have gone on, and all who are left are named.

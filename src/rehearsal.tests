@@ -98,7 +98,7 @@ test "the clock can run to its very end" {
     == [Int.max_value()]
 }
 
-fn value_at<T: Copy>(timeline: Timeline<T>, move: Int) -> T {
+fn value_at<T: Equal + Copy>(timeline: Timeline<T>, move: Int) -> T {
   change = timeline.changes.last_where(change => change.move <= move) else panic("it has a start")
   change.value
 }

@@ -3,10 +3,20 @@
 // `move` counts from 1, and 0 is the start.
 pub data Change<T> { move: Size, value: T }
 
-pub type Timeline<T> { pub readonly changes: List<Change<T>> = [], pub readonly looks: Size = 0 }
+pub type Timeline<T: Equal + Copy> {
+  pub readonly changes: List<Change<T>> = [],
+  pub readonly looks: Size = 0,
+}
   claim every change in @changes { change.move < @looks }
+  claim every at in 1..@changes.size { @changes[at - 1].move < @changes[at].move }
 
-pub fn Timeline.new<T>() -> Timeline<T> {
+  // The report prints the changes themselves, so each has to be true, and they have to be just the
+  // start and the moves that made a difference.
+  claim every change in @changes { value_after(@changes, change.move) == change.value }
+  claim @changes.map(change => Int(change.move))
+    == range_list(0, @looks).filter(move => is_news(@changes, move))
+
+pub fn Timeline.new<T: Equal + Copy>() -> Timeline<T> {
   claim result.looks == 0
 
   Timeline {}
@@ -20,6 +30,10 @@ pub spec fn value_after<T: Copy>(changes: [Change<T>], move: Int) -> T? {
   if last.move <= move { last.value } else { value_after(changes[..changes.size - 1], move) }
 }
 
+pub spec fn is_news<T: Equal + Copy>(changes: [Change<T>], move: Int) -> Bool {
+  move == 0 or value_after(changes, move) != value_after(changes, move - 1)
+}
+
 pub fn Timeline.record<T: Equal + Copy>(edit self, take value: T) {
   claim @looks == old @looks + 1
   claim value_after(@changes, old @looks) == old value
@@ -27,8 +41,16 @@ pub fn Timeline.record<T: Equal + Copy>(edit self, take value: T) {
     value_after(@changes, move) == value_after(old @changes, move)
   }
 
+  spec before = @changes
   is_unchanged = @changes.last() is some(last) and last.value == value
   if not is_unchanged { @changes.push(Change { move: @looks, value }) }
+  proof filter_same(
+    range_list(0, @looks),
+    move => is_news(before, move),
+    move => is_news(@changes, move),
+  )
+  prove is_news(@changes, @looks) == not is_unchanged
+  prove range_list(0, @looks + 1) == range_list(0, @looks) + [@looks]
   @looks += 1
 }
 
