@@ -25,6 +25,23 @@ fn complain(exit_code: u8, message: Str) -> u8 {
 }
 
 fn main() -> u8 {
+  // A verdict comes only with the whole report, and both are of the plan that was read.
+  claim every parser.parse(_) returned plan {
+    outcome = rehearsal.rehearse(plan)
+    result == output_lost
+      or (io.printed() == report.describe(plan, outcome).bytes
+        and result == if outcome.went_well() { all_well } else { found_trouble })
+  }
+
+  // Apart from `--help`, there's no verdict unless the whole input was read as a plan.
+  claim after cli.read<Options>(_, _, _, _, _) returned _ {
+    result == bad_plan or any read_input(_) returned bytes {
+      any parser.parse(parsed) returned _ { parsed.bytes == bytes }
+    }
+  }
+
+  claim if parser.parse failed _ { result == bad_plan and io.printed() == [] }
+
   options = cli.read<Options>("rehearse") catch e { return cli.report(e) }
   input = read_input(options.plan) catch e { return complain(bad_plan, "{e}") }
   text = input.utf8() else return complain(bad_plan, "the plan isn't UTF-8 text")

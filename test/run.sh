@@ -29,5 +29,14 @@ expect_text out 'truck is stuck'
 expect_exit 2 "$PROGRAM" missing
 expect_text err 'no such file or folder'
 
+# A report that can't be written isn't mistaken for a verdict.
+if [ -w /dev/full ]; then
+  expect_exit 3 sh -c '"$PROGRAM" plan > /dev/full'
+  expect_text err 'the report is incomplete'
+fi
+
+expect_exit 2 "$PROGRAM" plan another
+expect_exit 2 "$PROGRAM" --no-such-option
+
 expect_exit 0 "$PROGRAM" --help
 expect_text out usage
