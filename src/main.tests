@@ -1,5 +1,6 @@
 // These tests run the real main on a simulated machine.
 import server/scenarios { CommandResult, run_command, start_command }
+import ./model
 
 const loading = "crate case\n  enter truck\nvehicle truck\n  admit case\n"
 
@@ -112,6 +113,16 @@ test "the examples print their reports" with scenarios {
     expect run_command("", input: loan) == CommandResult { stdout: loan_report.utf8_lossy() }
     expect run_command("", input: mishap)
       == CommandResult { exit_code: 1, stdout: mishap_report.utf8_lossy() }
+  })
+}
+
+test "the command prints the model's report, and exits with its verdict" (seed: Int)
+    with scenarios {
+  world = model.random_world(seed)
+  exit_code = if world.run().went_well() { 0 } else { 1 }
+  with_tool(() => {
+    expect run_command("", input: world.plan_text())
+      == CommandResult { exit_code, stdout: world.report() }
   })
 }
 

@@ -129,7 +129,12 @@ fn World.make_a_move(edit self) -> Text? {
 }
 
 pub fn World.run(take self) -> Outcome {
-  var world = self, time = 0
+  var world = self
+  play(edit world)
+}
+
+fn play(edit world: World) -> Outcome {
+  var time = 0
   var snapshots: List<Snapshot> = [world.snapshot(0, "")]
   loop {
     if world.things.find_where(thing => world.is_wait_over(thing)) is some(at) {
@@ -150,13 +155,155 @@ pub fn World.run(take self) -> Outcome {
 
 pub fn World.plan_text(self) -> Text {
   var lines: List<Text> = ["condition cool", "condition damp"]
-  for thing in @things {
-    kind = if thing.is_artwork { "artwork" } else { "crate" }
+  for at, thing in @things {
+    kind = if thing.is_artwork { "artwork" } else { ["crate", "site", "vehicle", "person"][at % 4] }
     holder = if thing.floor().last() is some(name) { " in {name}" } else { "" }
     lines += ["{kind} {thing.name}{holder}"] + thing.traits + thing.script
   }
 
   lines.join("\n")
+}
+
+// The number that a thing's last line has in `plan_text`.
+fn World.last_line(self, at: Int) -> Int {
+  2 + @things[..at + 1].sum(thing => 1 + thing.traits.size + thing.script.size)
+}
+
+// All that the command should print, worked out from the snapshots alone.
+pub fn World.report(self) -> Text {
+  var ending = copy self
+  outcome = play(edit ending)
+  snapshots = outcome.snapshots
+  moves = List.filled_by(snapshots.size - 1, at => (at + 1, copy snapshots[at + 1].move))
+  var lines = section("Moves", timetable(snapshots, moves))
+  for artwork, thing in @things.filter(thing => thing.is_artwork) {
+    lines += section("Custody of {thing.name}", timetable(snapshots, custody(snapshots, artwork)))
+  }
+
+  var broken = List<Text>(), breach_count = 0
+  for need, title in @need_titles() {
+    news = breaches(snapshots, need)
+    breach_count += news.count(((_, text)) => text.starts_with("broken"))
+    if not news.is_empty() { broken += [title] + indent(timetable(snapshots, news)) }
+  }
+
+  var stuck = List<Text>()
+  for thing in ending.things.filter(thing => not thing.script.is_empty()) {
+    stuck.push("{thing.name} is stuck at {@quote_step(thing)}")
+    stuck.push("  {@reason(ending, thing)}")
+  }
+
+  lines += section("Broken conditions", broken) + section("Left waiting", stuck)
+  made = if moves.size == 1 { "1 move" } else { "{moves.size} moves" }
+  harm = match breach_count {
+    0 => "no breaches"
+    1 => "1 breach"
+    else => "{breach_count} breaches"
+  }
+
+  left = if stuck.is_empty() { "nobody" } else { "{outcome.waiting.size}" }
+  lines.push("{made}, ending at {clock(outcome.end_time)}: {harm}, {left} left waiting.\n")
+  lines.join("\n")
+}
+
+fn section(title: Text, body: [Text]) -> List<Text> {
+  if body.is_empty() { [] } else { [title] + indent(body) + [""] }
+}
+
+fn indent(lines: [Text]) -> List<Text> { lines.map(line => "  {line}") }
+
+fn clock(time: Int) -> Text { "{time / 60}:{time % 60 / 10}{time % 10}" }
+
+// Each entry is a snapshot's number, and what there is to say about it.
+fn timetable(snapshots: [Snapshot], entries: [(Int, Text)]) -> List<Text> {
+  (last, _) = entries.last() else return []
+  entries.map(((at, text)) => {
+    time = clock(snapshots[at].time).pad_start(clock(snapshots[last].time).size)
+    "{time}  {occasion(at).pad_end(occasion(last).size)}  {text}"
+  })
+}
+
+fn occasion(at: Int) -> Text {
+  if at == 0 { "start" } else { "move {at}" }
+}
+
+fn inside(places: [Text]) -> Text {
+  if places.is_empty() { "outside" } else { "in " + places.join(" in ") }
+}
+
+fn custody(snapshots: [Snapshot], artwork: Int) -> List<(Int, Text)> {
+  var entries = List<(Int, Text)>()
+  for at, snapshot in snapshots {
+    places = snapshot.artworks[artwork]
+    if at == 0 or places != snapshots[at - 1].artworks[artwork] {
+      entries.push((at, inside(places)))
+    }
+  }
+
+  entries
+}
+
+fn World.need_titles(self) -> List<Text> {
+  var titles = List<Text>()
+  for at, thing in @things {
+    for index, line in thing.traits {
+      line_number = @last_line(at) - thing.script.size - thing.traits.size + 1 + index
+      if line.starts_with("needs") or line.starts_with("avoids") {
+        titles.push("{thing.name} {line} (line {line_number})")
+      }
+    }
+  }
+
+  titles
+}
+
+fn breaches(snapshots: [Snapshot], need: Int) -> List<(Int, Text)> {
+  var entries = List<(Int, Text)>()
+  for at, snapshot in snapshots {
+    if snapshot.needs_met[need] or (at > 0 and not snapshots[at - 1].needs_met[need]) { continue }
+    broken = if at == 0 { "broken" } else { "broken when {snapshot.move}" }
+    if snapshots[at..].find_where(later => later.needs_met[need]) is some(gap) {
+      mended = snapshots[at + gap]
+      entries.push((at, broken))
+      entries.push(
+        (at + gap, "restored when {mended.move}, {delay(mended.time - snapshot.time)} later")
+      )
+    } else {
+      entries.push((at, "{broken}, and never restored"))
+    }
+  }
+
+  entries
+}
+
+fn delay(length: Int) -> Text {
+  parts: List<Text> = ["{length / 1440}d", "{length / 60 % 24}h", "{length % 60}m"]
+  if length == 0 { "a moment" } else { parts.filter(part => not part.starts_with("0")).join(" ") }
+}
+
+// These two are called on the world as it began, whose scripts still have all their lines.
+fn World.quote_step(self, thing: Thing) -> Text {
+  "`{thing.step()}` (line {@last_line(@at(thing.name)) - thing.script.size + 1})"
+}
+
+fn World.reason(self, ending: World, thing: Thing) -> Text {
+  words = thing.step().words().list()
+  name = if words[0] == "wait" { words[2] } else { words[words.size - 1] }
+  if name == "anyone" { return "nobody within reach is asking" }
+  other = ending.things[ending.at(name)]
+  if words[0] == "wait" { return other.position() }
+  if words[0] is "enter" | "leave" | "open" and not can_reach(thing, words[0], other) {
+    return "out of reach: {thing.position()}, and {other.position()}"
+  }
+
+  if other.script.is_empty() { return "{name} has nothing more to do" }
+  "{name} is at {@quote_step(other)}"
+}
+
+fn Thing.position(self) -> Text { "{@name} is {inside(@floor().reversed())}" }
+
+pub fn Outcome.went_well(self) -> Bool {
+  @waiting.is_empty() and @snapshots.all(snapshot => not snapshot.needs_met.has(false))
 }
 
 // Random scripts would seldom agree, so these follow a journey that's possible. Waits, open
@@ -202,7 +349,9 @@ pub fn random_world(seed: Int) -> World {
     partner = if rng.chance(0.2) { "anyone" } else { "t{a}" }
     world.things[b].script.push("{consent_to(verb)} {partner}")
     if rng.chance(0.3) {
-      world.things[rng.below(count)].script.push("wait {rng.below(4)}m")
+      // Short waits make ties, and long ones take the report's times into hours and days.
+      length = rng.below(if rng.chance(0.1) { 1600 } else { 4 })
+      world.things[rng.below(count)].script.push("wait {length}m")
     }
 
     if rng.chance(0.1) {

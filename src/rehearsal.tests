@@ -121,9 +121,7 @@ test "a rehearsal agrees with the model after every move" (seed: Int) {
   outcome = rehearse(plan)
   expected = world.run()
   expect as_model_outcome(plan, outcome) == expected
-
-  all_met = expected.snapshots.all(snapshot => not snapshot.needs_met.has(false))
-  expect outcome.went_well() == (all_met and expected.waiting.is_empty())
+  expect outcome.went_well() == expected.went_well()
 }
 
 test "the random plans include long journeys that finish, and ones that get stuck" {

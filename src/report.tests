@@ -1,3 +1,4 @@
+import ./model
 import ./parser
 import ./rehearsal
 
@@ -110,4 +111,44 @@ test "a truck that leaves without the courier is a breach" {
     "nude needs anna within 1 wall (line 10)",
     "0:00  move 1  broken when truck leaves depot, and never restored",
   ]
+}
+
+fn report_of(world: model.World) -> Text {
+  plan = parser.parse(world.plan_text())
+  describe(plan, rehearsal.rehearse(plan))
+}
+
+test "the whole report is the model's" (seed: Int) {
+  world = model.random_world(seed)
+  expect report_of(world) == world.report()
+}
+
+test "the first random plans agree too, and between them say all that a report can" {
+  var reports = ""
+  for seed in 0..150 {
+    world = model.random_world(seed)
+    report = world.report()
+    expect report_of(world) == report
+    reports += report
+  }
+
+  phrases = [
+    "opens",
+    "  outside",
+    "start   broken",
+    "a moment later",
+    "m later",
+    ", 1d ",
+    "never restored",
+    "out of reach",
+    "nothing more to do",
+    " is at `",
+    "nobody within reach",
+    "stuck at `wait until",
+    "\n1 move,",
+    "1 breach,",
+    "no breaches, nobody left",
+    "breaches, 2 left",
+  ]
+  for phrase in phrases { expect reports.contains(phrase) }
 }

@@ -13,6 +13,12 @@ expect_summary() {
   fi
 }
 
+# Checks how many of the report's lines match a pattern, so that none is cut from a long report.
+expect_lines() {
+  count=$(grep -c -- "$2" out || true)
+  [ "$count" = "$1" ] || { echo "expected $1 lines with '$2', but got $count"; exit 1; }
+}
+
 # A thousand artworks are each crated and loaded.
 awk 'BEGIN {
   print "condition cool\nsite store\nprovides cool\nrelease truck"
@@ -25,7 +31,7 @@ awk 'BEGIN {
   }
 }' > plan
 expect_summary 0 '2,001 moves, ending at 0:01: no breaches, nobody left waiting.'
-[ "$(grep -c 'move 2001 *in c[0-9]* in truck$' out)" = 1000 ]
+expect_lines 1000 'move 2001 *in c[0-9]* in truck$'
 
 # One artwork steps out of the cool for a moment, 60,000 times.
 awk 'BEGIN {
@@ -35,6 +41,18 @@ awk 'BEGIN {
   for (i = 0; i < 60000; i++) print "wait 1m\nleave store\nenter store"
 }' > plan
 expect_summary 1 '120,000 moves, ending at 1000:00: 60,000 breaches, nobody left waiting.'
+expect_lines 60000 '[0-9]  *bust leaves store$'
+expect_lines 60000 '[0-9]  *outside$'
+expect_lines 60000 'broken when bust leaves store$'
+expect_lines 60000 'restored when bust enters store, a moment later$'
+
+# 5,000 crates queue for a truck that has room for one.
+awk 'BEGIN {
+  print "vehicle truck\nadmit anyone"
+  for (i = 0; i < 5000; i++) print "crate c" i "\nenter truck"
+}' > plan
+expect_summary 1 '1 move, ending at 0:00: no breaches, 4,999 left waiting.'
+expect_lines 4999 'is stuck at `enter truck`'
 
 # A condition reaches through 100,000 crates.
 awk 'BEGIN {
