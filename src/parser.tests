@@ -1,3 +1,5 @@
+import random
+import ./model
 import ./plan { Party }
 
 fn actions(party: Party) -> List<Action> { party.script.map(step => step.action) }
@@ -45,8 +47,9 @@ test "a faulty declaration is refused" {
     == ["2: expected `crate NAME` or `crate NAME in PLACE`"]
   expect mistakes_in("artwork a\nartwork a") == ["2: `a` is already declared, on line 1"]
   expect mistakes_in("crate a in b") == ["1: nothing named `b` is declared"]
-  expect mistakes_in("person anyone")
-    == ["1: `anyone` is a word of the language, so it can't be a name"]
+  word = each("anyone", "in", "not", "outside")
+  expect mistakes_in("person {word}")
+    == ["1: `{word}` is a word of the language, so it can't be a name"]
   expect mistakes_in("site a\u{1b}[2J") == ["1: this line has a control character in it"]
 }
 
@@ -91,8 +94,93 @@ test "a misspelled or contradictory condition is refused" {
 }
 
 test "a faulty distance is refused" {
-  distance = each("2", "-1 walls", "two walls", "2 miles", "99999999999999999999 walls")
+  distance = each(
+    "2",
+    "-1 walls",
+    "two walls",
+    "2 miles",
+    "9223372036854775808 walls",
+    "99999999999999999999 walls",
+  )
   expect mistakes_in("person p\nartwork a\nneeds p within {distance}")
     == ["3: expected `needs CONDITION` or `needs NAME within NUMBER walls`"]
   expect mistakes_in("artwork a\nneeds a within 1 wall") == ["2: `a` can't name itself here"]
+}
+
+test "case matters in names" {
+  expect parse("crate a\ncrate A\nenter a").parties.map(party => party.name) == ["a", "A"]
+  expect mistakes_in("crate a\ncrate b in A") == ["2: nothing named `A` is declared"]
+  expect mistakes_in("condition dry\ncrate a\nneeds Dry") == ["3: no line says `condition Dry`"]
+}
+
+test "conditions may be declared last, and their lines may come between steps" {
+  plan = parse("site s\ncrate a\nwait 1m\nneeds dry\nblocks dry\ncondition dry\nenter s")
+  expect actions(plan.parties[1]) == [:wait(1), :enter(0)]
+  expect plan.parties[1].blocks == ["dry"]
+  expect plan.needs.map(need => (need.place, need.demand)) == [(1, :present("dry"))]
+}
+
+test "spacing, comments and line endings change nothing" (seed: Int) {
+  text = model.random_world(seed).plan_text()
+  var rng = random.new(seed), messy = ""
+  for line in text.lines() {
+    gap = [" ", "\t", " \t  "][rng.below(3)]
+    comment = ["", "#", " # crate t0 # in t1", "#\u{1b} é"][rng.below(4)]
+    end = ["\n", "\r\n", "\r"][rng.below(3)]
+    messy += gap.repeat(rng.below(2)) + line.replace(" ", gap) + comment + end
+  }
+
+  read = parse(messy)
+  expected = parse(text)
+  expect read.parties == expected.parties and read.needs == expected.needs
+  expect read.start.holders == expected.start.holders
+}
+
+// Each of these is wrong wherever it stands in a random plan. Most are one word from being right.
+const faulty_lines: List<Text> = [
+  "Enter t0",
+  "enter",
+  "enter nobody",
+  "enter anyone",
+  "enter t0 t1",
+  "leave t0 now",
+  "open t0 t1",
+  "admit t0 t1",
+  "release anyone t0",
+  "yield t0",
+  "yield for t0",
+  "yield to t0 t1",
+  "wait",
+  "wait 5m t0",
+  "wait until t0 on t1",
+  "wait until t0 in t1 t1",
+  "wait until t0 not on t1",
+  "wait until t0 in nobody",
+  "wait until t0 not in t0",
+  "needs cool damp",
+  "needs t0",
+  "needs t0 within 2",
+  "needs t0 beyond 2 walls",
+  "needs t0 within 2 walls t1",
+  "avoids cool damp",
+  "avoids t0 within 2 walls",
+  "provides cool damp",
+  "blocks",
+  "condition a b",
+  "condition a\u{7}",
+]
+
+test "in any plan, just the faulty lines are reported" (seed: Int) {
+  var rng = random.new(seed), lines = List<Text>(), expected = List<Text>()
+  for line in model.random_world(seed).plan_text().lines() {
+    if rng.chance(0.1) { lines.push(["", "# A note."][rng.below(2)]) }
+    if rng.chance(0.2) {
+      lines.push(faulty_lines[rng.below(faulty_lines.size)])
+      expected.push("{lines.size}")
+    }
+
+    lines.push(line)
+  }
+
+  expect mistakes_in(lines.join("\n")).map(mistake => "{mistake.cut(':').0}") == expected
 }
