@@ -70,6 +70,18 @@ test "a faulty step is refused" {
   expect mistakes_in("crate a\nfly home") == ["2: no statement begins with `fly`"]
 }
 
+test "a place can't be its own partner" {
+  verb = each("enter", "admit", "leave", "release", "open", "yield to")
+  expect mistakes_in("crate a\n{verb} a") == ["2: `a` can't name itself here"]
+}
+
+test "a place has one line at most for each condition" {
+  first = each("provides", "blocks")
+  second = each("provides", "blocks")
+  expect mistakes_in("condition damp\ncrate a\n{first} damp\n{second} damp")
+    == ["4: `a` already provides or blocks `damp`"]
+}
+
 test "every mistake is reported, and one doesn't cause others" {
   expect mistakes_in("crate a in nowhere\nadmit b\ncrate b in a\nenter c")
     == ["1: nothing named `nowhere` is declared", "4: nothing named `c` is declared"]
