@@ -67,7 +67,6 @@ fn find_declarations(lines: [List<Str>]) -> Map<Text, Declaration> {
 
   var declarations = Map<Text, Declaration>()
   for index, words in lines {
-    invariant are_in_order(declarations)
     invariant every name, declared in declarations {
       1 <= declared.line <= index
         and is_declaration(lines[declared.line - 1])

@@ -71,8 +71,6 @@ pub fn Inspection.breach_count(self) -> Size {
   claim result
       == moves.count(move => is_news(changes, move) and value_after(changes, move) == false) by {
     prove result == changes.count(change => value_after(changes, change.move) == false)
-    prove result
-      == changes.map(change => Int(change.move)).count(move => value_after(changes, move) == false)
     prove result == moves
       .filter(move => is_news(changes, move))
       .count(move => value_after(changes, move) == false)

@@ -50,6 +50,8 @@ pub fn Timeline.record<T: Equal + Copy>(edit self, take value: T) {
     move => is_news(@changes, move),
   )
   prove is_news(@changes, @looks) == not is_unchanged
+
+  // The earlier moves are news just as they were, which leaves only this one to account for.
   prove range_list(0, @looks + 1) == range_list(0, @looks) + [@looks]
   @looks += 1
 }
