@@ -18,9 +18,13 @@ SPEC.md is a brief, so these are decisions that the owner may want to change.
 4. A broken handling condition is always reported, even if the very next move mends it.
 5. The custody history shows every change in what encloses an artwork.
 6. The rehearsal always ends, and only when nobody can go on. Whoever is left waiting is named.
+7. The list of moves has every move that's made, with its time. No step is skipped, and the clock never runs back.
+8. A plan gets the all clear exactly when everyone finishes and no condition is ever broken.
 
 ## Other rules
 - A plan with any mistake isn't rehearsed. Every faulty line is reported, with its number.
+- A declaration that repeats a name, or has none, adds no place. The lines under it are judged as if it weren't there, which may fault them too.
+- A mistake's message shows any control character that it quotes as an escape, such as `\x1b`.
 - Names are compared exactly, so case matters. No place can be named `anyone`, `in`, `not` or `outside`.
 - A place can't name itself as its partner or companion, or have two `provides` or `blocks` lines for one condition.
 - A plan is UTF-8, and its statements can't hold control characters. Lines may end in LF, CR LF or CR.

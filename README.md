@@ -129,15 +129,37 @@ These are proved of the rehearsal of any plan, once it has been read:
 - Entering or leaving carries all that's inside, packed as it was, and moves nothing else. Opening
   takes away just that one layer.
 - A move is made only when both sides are at matching steps and within reach, and it uses up both.
-- Every artwork has a custody history, which is true at the start and after every move.
-- Every need has a record of whether it was met, which is true at the start and after every move. A
-  rehearsal never counts as having gone well if a need was unmet, however briefly.
+  Waits that are over end first, and a tie between moves goes to whoever is declared first.
+- The record of moves has every move that was made and no other, in order, each with its true time.
+- No step is skipped. Each step that a place got past was a wait that ended, or its half of a
+  recorded move, and the place was a party to no other move.
+- The clock never runs back, and runs on only when nothing can move. A timed wait lasts exactly its
+  length. The end of a wait uses up that one step, and moves nothing.
+- Every artwork has a custody history, which is true at the start and after every move. It has one
+  entry for the start, one for each move that changed what encloses the artwork, and no others.
+- Every need has a record of whether it was met, which is true at the start and after every move.
+  Each unbroken stretch in which it wasn't met counts as one breach.
 - The rehearsal ends, and only when no move or wait can go on. Those left waiting are exactly those
   with steps left.
+- It counts as having gone well exactly when every script finished and no need was unmet, however
+  briefly.
 
-Reading the plan, the times of moves, the report's wording and the exit codes are only tested.
-Rehearsals of random plans are also compared, move by move, with a separate, plain model. That the
-program never crashes is only tested: indexes and arithmetic are checked at run time.
+**Reading** is proved only for the places. If a plan's lines are accepted, its places are just those
+that they declare, each with the kind, name and starting holder of its line. The number that's looked
+up for a name is that place's. The rest is only tested: splitting the text into lines and words,
+reading steps and conditions, accepting a good plan and refusing a bad one.
+
+**The command** is proved to print the whole report of the plan that it read, and to exit with 0 or
+1 by that verdict, unless it exits with 3. A plan that's refused gets 2, and no report. Reading the
+command line and the input, and when it exits with 3, are only tested.
+
+**The report's text** is where the proofs stop: putting the records into words is only tested. A
+separate, plain model rehearses random plans and writes its own report, which has to match the real
+one to the letter, so a breach, a change of custody or a stuck place that's left out is noticed.
+Those plans have up to seven places. For much larger ones, a script counts the report's rows.
+
+The proofs are about runs that don't crash. That the program never does is only tested: indexes and
+arithmetic are checked at run time.
 
 There's no limit on a plan's size, but every place and need is looked at after each move. A thousand
 crated artworks take a fifth of a second, and five thousand take five seconds.
