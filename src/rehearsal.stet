@@ -243,6 +243,13 @@ pub fn rehearse(plan: Plan) -> Rehearsal {
     spec history = history.then(event, stage)
   }
 
+  // Each breach that's on record is of a need that really was unmet.
+  prove every at, inspection in journal.inspections {
+    every change in inspection.is_met.changes {
+      change.value == handling.is_met(plan, journal.nests[change.move], plan.needs[at])
+    }
+  }
+
   Rehearsal {
     journal,
     ending: stage,

@@ -44,16 +44,20 @@ pub fn Timeline.record<T: Equal + Copy>(edit self, take value: T) {
   spec before = @changes
   is_unchanged = @changes.last() is some(last) and last.value == value
   if not is_unchanged { @changes.push(Change { move: @looks, value }) }
-  proof filter_same(
-    range_list(0, @looks),
-    move => is_news(before, move),
-    move => is_news(@changes, move),
-  )
+  proof one_more_look(before, @changes, @looks)
   prove is_news(@changes, @looks) == not is_unchanged
-
-  // The earlier moves are news just as they were, which leaves only this one to account for.
-  prove range_list(0, @looks + 1) == range_list(0, @looks) + [@looks]
   @looks += 1
+}
+
+// The earlier moves are news just as they were, which leaves only the latest to account for.
+proof fn one_more_look<T: Equal + Copy>(before: [Change<T>], after: [Change<T>], looks: Size) {
+  require every move in 0..looks { value_after(after, move) == value_after(before, move) }
+  claim range_list(0, looks + 1).filter(move => is_news(after, move))
+    == range_list(0, looks).filter(move => is_news(before, move))
+      + if is_news(after, looks) { [Int(looks)] } else { [] }
+
+  filter_same(range_list(0, looks), move => is_news(before, move), move => is_news(after, move))
+  prove range_list(0, looks + 1) == range_list(0, looks) + [Int(looks)]
 }
 
 test "only changes are kept, however brief" {
