@@ -34,6 +34,7 @@ fn main() -> u8 {
   }
 
   // Apart from `--help`, there's no verdict unless the whole input was read as a plan.
+  claim cli.read<Options> called
   claim after cli.read<Options>(_, _, _, _, _) returned _ {
     result == bad_plan or any read_input(_) returned bytes {
       any parser.parse(parsed) returned _ { parsed.bytes == bytes }
