@@ -45,6 +45,8 @@ pub fn Timeline.record<T: Equal + Copy>(edit self, take value: T) {
   is_unchanged = @changes.last() is some(last) and last.value == value
   if not is_unchanged { @changes.push(Change { move: @looks, value }) }
   proof one_more_look(before, @changes, @looks)
+
+  // This move is news just when it got an entry. Without this step, the search is a long one.
   prove is_news(@changes, @looks) == not is_unchanged
   @looks += 1
 }
@@ -57,7 +59,6 @@ proof fn one_more_look<T: Equal + Copy>(before: [Change<T>], after: [Change<T>],
       + if is_news(after, looks) { [Int(looks)] } else { [] }
 
   filter_same(range_list(0, looks), move => is_news(before, move), move => is_news(after, move))
-  prove range_list(0, looks + 1) == range_list(0, looks) + [Int(looks)]
 }
 
 test "only changes are kept, however brief" {
