@@ -41,6 +41,13 @@ test "a comment ends with its line, however lines end" {
   expect mistakes_in("# A loan.{end}fly{end}") == ["2: no statement begins with `fly`"]
 }
 
+test "a # inside a word is part of it" {
+  plan = parse("site dock\nartwork lot#12 in dock #on loan")
+  expect plan.name(1) == "lot#12" and plan.start.holders == [none, 0]
+  expect mistakes_in("crate case#1\nvehicle truck\nadmit case#2")
+    == ["3: nothing named `case#2` is declared"]
+}
+
 test "a faulty declaration is refused" {
   expect mistakes_in("crate") == ["1: expected `crate NAME` or `crate NAME in PLACE`"]
   expect mistakes_in("site a\ncrate b on a")
