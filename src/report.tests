@@ -123,6 +123,26 @@ test "the whole report is the model's" (seed: Int) {
   expect report_of(world) == world.report()
 }
 
+// Spells the model's places and conditions with a mark in the middle and at the end.
+fn respelled(text: Str, mark: Char) -> Text {
+  var result = "{text}"
+  for index, name in ["t0", "t1", "t2", "t3", "t4", "t5", "t6", "t7", "cool", "damp"] {
+    result = result.replace(name, "N{mark}N{index}{mark}")
+  }
+
+  result
+}
+
+test "a name is any one word, and its spelling changes nothing else in the report" (seed: Int) {
+  world = model.random_world(seed)
+  text = world.plan_text()
+  expected = world.report()
+  for mark in List.filled_by(94, at => Char(u8(33 + at))) + "é№’—屏🖼".char_list() {
+    plan = parser.parse(respelled(text, mark))
+    expect describe(plan, rehearsal.rehearse(plan)) == respelled(expected, mark)
+  }
+}
+
 test "the first random plans agree too, and between them say all that a report can" {
   var reports = ""
   for seed in 0..150 {
