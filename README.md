@@ -76,12 +76,13 @@ Left waiting
 
 ## The language
 
-Each line is one statement, and belongs to the nearest place that's declared above it. `#` begins a
-comment, and indentation is only for the reader.
+Each line is one statement, and belongs to the nearest place that's declared above it. A `#` at the
+start of a word begins a comment, and indentation is only for the reader.
 
 **Places.** `KIND NAME` declares a place that starts outside, and `KIND NAME in PLACE` one that
 starts in a place declared above it. The kinds are `site`, `vehicle`, `crate`, `person` and
-`artwork`. They all behave alike, but an artwork gets a custody history. A name is any one word.
+`artwork`. They all behave alike, but an artwork gets a custody history. A name is any one word,
+such as `lot#12`.
 
 **Moves.** A script runs from top to bottom. A move happens only when both scripts have come to
 their halves of it, and the two places are within reach.

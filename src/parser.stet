@@ -25,7 +25,14 @@ const reserved_words: List<Text> = ["anyone", "in", "not", "outside"]
 pub fn parse(text: Str) -> Plan {
   // A lone CR ends a line too, or a comment could swallow the whole plan and get it the all clear.
   plain = text.trim_prefix("\u{feff}").replace("\r\n", "\n").replace("\r", "\n")
-  read_plan(plain.lines().map(line => line.cut('#').0.words().list()))
+  read_plan(plain.lines().map(line => statement_of(line)))
+}
+
+// A comment begins where a word does, so a name such as `lot#12` stays whole.
+fn statement_of(line: Str) -> List<Str> {
+  var words = line.words().list()
+  if words.find_where(word => word.starts_with("#")) is some(comment) { words.truncate(comment) }
+  words
 }
 
 // Each line is a list of its words.

@@ -144,7 +144,7 @@ test "spacing, comments and line endings change nothing" (seed: Int) {
   var rng = random.new(seed), messy = ""
   for line in text.lines() {
     gap = [" ", "\t", " \t  "][rng.below(3)]
-    comment = ["", "#", " # crate t0 # in t1", "#\u{1b} é"][rng.below(4)]
+    comment = ["", " #", " # crate t0 # in t1", "\t#\u{1b} é"][rng.below(4)]
     end = ["\n", "\r\n", "\r"][rng.below(3)]
     messy += gap.repeat(rng.below(2)) + line.replace(" ", gap) + comment + end
   }
