@@ -41,6 +41,11 @@ test "a comment ends with its line, however lines end" {
   expect mistakes_in("# A loan.{end}fly{end}") == ["2: no statement begins with `fly`"]
 }
 
+test "a comment ends at a word processor's line break too" {
+  plan = parse("condition damp\nartwork bust  # Plaster.\u{2028}avoids damp")
+  expect plan.needs.map(need => need.demand) == [:absent("damp")]
+}
+
 test "a # inside a word is part of it" {
   plan = parse("site dock\nartwork lot#12 in dock #on loan")
   expect plan.name(1) == "lot#12" and plan.start.holders == [none, 0]
