@@ -1,4 +1,5 @@
 import random
+import extra/ucd/breaks
 import ./model
 import ./plan { Party }
 
@@ -44,6 +45,16 @@ test "a comment ends with its line, however lines end" {
 test "a comment ends at a word processor's line break too" {
   plan = parse("condition damp\nartwork bust  # Plaster.\u{2028}avoids damp")
   expect plan.needs.map(need => need.demand) == [:absent("damp")]
+}
+
+test "a comment ends just where Unicode says that a line does" {
+  for code in 0..=0xffff {
+    char = Char.of(u32(code)) else continue
+    note = "# Plaster.{char}fly"
+    line_count = breaks.line_segments(note).list().count(part => part.break_kind == :mandatory)
+    expected: List<Text> = if line_count == 2 { ["2: no statement begins with `fly`"] } else { [] }
+    expect (code, mistakes_in(note)) == (code, expected)
+  }
 }
 
 test "a # inside a word is part of it" {
