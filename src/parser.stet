@@ -1,5 +1,6 @@
 // Reads a plan. Each line is one statement, which its first word identifies, and belongs to the
 // nearest declaration above it. Indentation means nothing.
+import unicode
 import ./minutes { Minutes }
 import ./nest { Place }
 import ./plan { Action, Cue, Demand, Kind, Need, Partner, Plan, Source, Step }
@@ -23,9 +24,14 @@ type Parser {
 const reserved_words: List<Text> = ["anyone", "in", "not", "outside"]
 
 pub fn parse(text: Str) -> Plan {
-  // A lone CR ends a line too, or a comment could swallow the whole plan and get it the all clear.
-  plain = text.trim_prefix("\u{feff}").replace("\r\n", "\n").replace("\r", "\n")
-  read_plan(plain.lines().map(line => statement_of(line)))
+  // A page break at the start of a line doesn't add one, so numbers agree with an editor's.
+  plain = text.trim_prefix("\u{feff}").replace("\r\n", "\n").replace("\n\u{c}", "\n")
+  read_plan(unicode.split_where(plain, is_line_break).map(line => statement_of(line)))
+}
+
+// A comment that ran on past any of these would swallow the lines below it.
+fn is_line_break(char: Char) -> Bool {
+  char is '\n' | '\u{b}' | '\u{c}' | '\r' | '\u{85}' | '\u{2028}' | '\u{2029}'
 }
 
 // A comment begins where a word does, so a name such as `lot#12` stays whole.

@@ -38,7 +38,7 @@ test "a byte-order mark, tabs and CR LF are read past" {
 }
 
 test "a comment ends with its line, however lines end" {
-  end = each("\n", "\r\n", "\r")
+  end = each("\n", "\r\n", "\r", "\n\u{c}")
   expect mistakes_in("# A loan.{end}fly{end}") == ["2: no statement begins with `fly`"]
 }
 
@@ -161,7 +161,7 @@ test "spacing, comments and line endings change nothing" (seed: Int) {
   for line in text.lines() {
     gap = [" ", "\t", " \t  "][rng.below(3)]
     comment = ["", " #", " # crate t0 # in t1", "\t#\u{1b} é"][rng.below(4)]
-    end = ["\n", "\r\n", "\r"][rng.below(3)]
+    end = ["\n", "\r\n", "\r", "\u{b}", "\u{85}", "\u{2028}", "\u{2029}"][rng.below(7)]
     messy += gap.repeat(rng.below(2)) + line.replace(" ", gap) + comment + end
   }
 
