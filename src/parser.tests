@@ -37,6 +37,13 @@ test "a byte-order mark, tabs and CR LF are read past" {
   expect actions(plan.parties[0]) == [:admit(:only(1))]
 }
 
+test "any kind of space separates words, and may indent a line" {
+  space = each("\u{a0}", "\u{2009}", "\u{202f}", "\u{3000}")
+  plan = parse("site dock\nartwork bust{space}in{space}dock")
+  expect plan.name(1) == "bust" and plan.start.holders == [none, 0]
+  expect mistakes_in("crate a\n{space}wait 1m{space}# A note.\n{space}\n") == []
+}
+
 test "a comment ends with its line, however lines end" {
   end = each("\n", "\r\n", "\r", "\n\u{c}")
   expect mistakes_in("# A loan.{end}fly{end}") == ["2: no statement begins with `fly`"]
@@ -159,7 +166,7 @@ test "spacing, comments and line endings change nothing" (seed: Int) {
   text = model.random_world(seed).plan_text()
   var rng = random.new(seed), messy = ""
   for line in text.lines() {
-    gap = [" ", "\t", " \t  "][rng.below(3)]
+    gap = [" ", "\t", " \t  ", "\u{a0}", " \u{3000}"][rng.below(5)]
     comment = ["", " #", " # crate t0 # in t1", "\t#\u{1b} é"][rng.below(4)]
     end = ["\n", "\r\n", "\r", "\u{b}", "\u{85}", "\u{2028}", "\u{2029}"][rng.below(7)]
     messy += gap.repeat(rng.below(2)) + line.replace(" ", gap) + comment + end
