@@ -28,6 +28,7 @@ SPEC.md is a brief, so these are decisions that the owner may want to change.
 - Names are compared exactly, so case matters. No place can be named `anyone`, `in`, `not` or `outside`.
 - A place can't name itself as its partner or companion, or have two `provides` or `blocks` lines for one condition.
 - A plan is UTF-8, and its statements can't hold control characters. Lines may end in LF, CR LF, CR or any of Unicode's other line breaks, and so does a comment.
+- Any kind of space separates words, including a no-break one.
 - A plan is refused if its waits add up to more than 2^63 - 1 minutes.
 - A place doesn't get a condition that it provides itself.
 - Any two places that are both directly outside are side by side, however long they have traveled.

@@ -36,7 +36,7 @@ fn is_line_break(char: Char) -> Bool {
 
 // A comment begins where a word does, so a name such as `lot#12` stays whole.
 fn statement_of(line: Str) -> List<Str> {
-  var words = line.words().list()
+  var words = unicode.words(line)
   if words.find_where(word => word.starts_with("#")) is some(comment) { words.truncate(comment) }
   words
 }
