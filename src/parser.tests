@@ -155,6 +155,18 @@ test "case matters in names" {
   expect mistakes_in("condition dry\ncrate a\nneeds Dry") == ["3: no line says `condition Dry`"]
 }
 
+test "a word is the same however its accents were typed, and whatever unseen marks it picked up" {
+  twin = each("bue\u{301}e", "\u{feff}buée", "buée\u{200b}", "bu\u{ad}ée", "bu\u{2060}ée")
+  plan = parse("condition buée\ncondition {twin}\nsite dock\nprovides buée\navoids {twin}")
+  expect plan.needs[0].demand == :absent(plan.parties[0].provides[0])
+  expect mistakes_in("artwork buée\nartwork {twin}") == ["2: `buée` is already declared, on line 1"]
+  expect mistakes_in("site buée\nartwork bust in {twin}") == []
+}
+
+test "files that each begin with a byte-order mark can be joined into one plan" {
+  expect mistakes_in("\u{feff}site dock\n" + "\u{feff}# The crates.\ncrate a in dock\n") == []
+}
+
 test "conditions may be declared last, and their lines may come between steps" {
   plan = parse("site s\ncrate a\nwait 1m\nneeds dry\nblocks dry\ncondition dry\nenter s")
   expect actions(plan.parties[1]) == [:wait(1), :enter(0)]
