@@ -25,7 +25,8 @@ SPEC.md is a brief, so these are decisions that the owner may want to change.
 - A plan with any mistake isn't rehearsed. Every faulty line is reported, with its number.
 - A declaration that repeats a name, or has none, adds no place. The lines under it are judged as if it weren't there, which may fault them too.
 - A mistake's message shows any control character that it quotes as an escape, such as `\x1b`.
-- Names are compared exactly, so case matters. No place can be named `anyone`, `in`, `not` or `outside`.
+- Case and accents matter in names, but not how an accent was typed. Invisible characters, such as a zero-width space or joiner, are dropped.
+- No place can be named `anyone`, `in`, `not` or `outside`.
 - A place can't name itself as its partner or companion, or have two `provides` or `blocks` lines for one condition.
 - A plan is UTF-8, and its statements can't hold control characters. Lines may end in LF, CR LF, CR or any of Unicode's other line breaks, and so does a comment.
 - Any kind of space separates words, including a no-break one.

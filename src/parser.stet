@@ -25,8 +25,19 @@ const reserved_words: List<Text> = ["anyone", "in", "not", "outside"]
 
 pub fn parse(text: Str) -> Plan {
   // A page break at the start of a line doesn't add one, so numbers agree with an editor's.
-  plain = text.trim_prefix("\u{feff}").replace("\r\n", "\n").replace("\n\u{c}", "\n")
+  plain = as_seen(text).replace("\r\n", "\n").replace("\n\u{c}", "\n")
   read_plan(unicode.split_where(plain, is_line_break).map(line => statement_of(line)))
+}
+
+// Words that look the same get the same bytes. Marks that change the direction of text are kept,
+// so that a statement with one is refused.
+fn as_seen(text: Str) -> Text {
+  var seen = ""
+  for char in text.chars {
+    if char.is_unsafe_to_print() or not unicode.is_default_ignorable(char) { seen.push_char(char) }
+  }
+
+  unicode.nfc(seen)
 }
 
 // A comment that ran on past any of these would swallow the lines below it.

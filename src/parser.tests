@@ -80,7 +80,8 @@ test "a faulty declaration is refused" {
   word = each("anyone", "in", "not", "outside")
   expect mistakes_in("person {word}")
     == ["1: `{word}` is a word of the language, so it can't be a name"]
-  expect mistakes_in("site a\u{1b}[2J") == ["1: this line has a control character in it"]
+  code = each("\u{1b}[2J", "\u{202e}")
+  expect mistakes_in("site a{code}") == ["1: this line has a control character in it"]
 }
 
 test "nothing can start inside itself" {
