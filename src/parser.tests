@@ -118,6 +118,14 @@ test "every mistake is reported, and one doesn't cause others" {
     == ["1: nothing named `nowhere` is declared", "4: nothing named `c` is declared"]
 }
 
+test "the lines under a repeated or nameless declaration aren't taken for another place's" {
+  expect mistakes_in("crate a\nvehicle b\ncrate a\nenter b\nenter c")
+    == ["3: `a` is already declared, on line 1", "5: nothing named `c` is declared"]
+  expect mistakes_in("condition dry\nsite s\nprovides dry\ncrate\nprovides dry")
+    == ["4: expected `crate NAME` or `crate NAME in PLACE`"]
+  expect mistakes_in("crate\nwait 1m") == ["1: expected `crate NAME` or `crate NAME in PLACE`"]
+}
+
 test "a faulty wait is refused" {
   expect mistakes_in("crate a\nwait 5")
     == ["2: expected `wait until …`, or a time that the clock can count, as in `wait 1d 2h 30m`"]
