@@ -247,3 +247,25 @@ test "in any plan, just the faulty lines are reported" (seed: Int) {
 
   expect mistakes_in(lines.join("\n")).map(mistake => "{mistake.cut(':').0}") == expected
 }
+
+test "a faulty declaration is the only mistake, whatever good lines are under it" (seed: Int) {
+  var rng = random.new(seed), scripts = List<List<Text>>()
+  for line in model.random_world(seed).plan_text().lines() {
+    if scripts.is_empty() or Kind.from_name(line.cut(' ').0) is not none { scripts.push([]) }
+    scripts[scripts.size - 1].push(line)
+  }
+
+  // The first script has only the conditions. After each, some place's lines come a second time.
+  var lines = List<Text>(), expected = List<Text>()
+  for at, script in scripts {
+    lines += script
+    repeated = rng.between(1, scripts.size - 1)
+    faults: List<Text> = ["crate", "crate new{at} in nowhere", "crate new{at} on t0"]
+    is_repeat = repeated <= at and rng.chance(0.5)
+    lines.push(if is_repeat { scripts[repeated][0] } else { faults[rng.below(faults.size)] })
+    expected.push("{lines.size}")
+    lines.extend(scripts[repeated][1..])
+  }
+
+  expect mistakes_in(lines.join("\n")).map(mistake => "{mistake.cut(':').0}") == expected
+}
