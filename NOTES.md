@@ -23,7 +23,7 @@ SPEC.md is a brief, so these are decisions that the owner may want to change.
 
 ## Other rules
 - A plan with any mistake isn't rehearsed. Every faulty line is reported, with its number.
-- A declaration that repeats a name, or has none, adds no place. The lines under it are judged as if it weren't there, which may fault them too.
+- Under a declaration that repeats a name, or has none, a line is faulted only for what would be wrong in any place's script. A line with a misspelled kind isn't a declaration, so the lines under it belong to the place above.
 - A mistake's message shows any control character that it quotes as an escape, such as `\x1b`.
 - Case and accents matter in names, but not how an accent was typed. Invisible characters, such as a zero-width space or joiner, are dropped.
 - No place can be named `anyone`, `in`, `not` or `outside`.

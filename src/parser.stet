@@ -14,10 +14,14 @@ data BadLine { message: Text }
 
 data Declaration { place: Place, line: Int }
 
+// Who the lines being read belong to. It's unknown under a declaration that added no place.
+type Owner = nobody | unknown | known(Place)
+
 type Parser {
   declarations: Map<Text, Declaration>,
   conditions: Set<Text>,
   plan: Plan = Plan.new(),
+  owner: Owner = :nobody,
   total_wait: Minutes = 0,  // The clock can't pass this, so it can't overflow either.
 }
 
@@ -139,11 +143,11 @@ fn Parser.read_line(edit self, words: [Str], source: Source) {
       "provides" | "blocks" => @read_effect(verb, rest)
       "needs" | "avoids" => {
         demand = @read_demand(verb, rest)
-        @plan.add_need(Need { place: @current(), demand, source })
+        if @current() is some(place) { @plan.add_need(Need { place, demand, source }) }
       }
       else => {
         action = @read_action(verb, rest)
-        @plan.add_step(@current(), Step { action, source })
+        if @current() is some(place) { @plan.add_step(place, Step { action, source }) }
       }
     }
   }
@@ -156,6 +160,7 @@ fn Parser.read_line(edit self, words: [Str], source: Source) {
 
 fn Parser.declare(edit self, kind: Kind, words: [Str], line: Int) {
   usage = expected("`{kind.name} NAME` or `{kind.name} NAME in PLACE`")
+  @owner = :unknown
   name = words.first() else fail usage
   first = @declaration(name)
   if first.line != line {
@@ -163,6 +168,7 @@ fn Parser.declare(edit self, kind: Kind, words: [Str], line: Int) {
   }
 
   // Even a faulty declaration adds its place, so that the lines below it are judged fairly.
+  @owner = :known(first.place)
   holder = @read_holder(words[1..], line, usage) catch e {
     @plan.add_place(name, kind, none)
     fail e
@@ -187,7 +193,7 @@ fn Parser.read_holder(self, words: [Str], line: Int, usage: BadLine) -> Place? {
 
 fn Parser.read_effect(edit self, verb: Str, words: [Str]) {
   condition = @condition(one_word(words, "`{verb} CONDITION`"))
-  place = @current()
+  place = @current() else return
   party = @plan.parties[place]
   if party.provides.has(condition) or party.blocks.has(condition) {
     fail BadLine { message: "`{party.name}` already provides or blocks `{condition}`" }
@@ -245,10 +251,15 @@ fn Parser.read_cue(self, words: [Str]) -> Cue {
   Cue { inner: @declaration(inner).place, outer: @declaration(outer).place, is_inside }
 }
 
-// The place that the line being read belongs to.
-fn Parser.current(self) -> Place {
-  Place.of(@plan.parties.size - 1)
-    else fail BadLine { message: "this line needs a declaration above it, such as `crate NAME`" }
+// The place that the line being read belongs to. It's none only in a plan that will be refused.
+fn Parser.current(self) -> Place? {
+  match @owner {
+    :known(place) => place
+    :unknown => none
+    :nobody => fail BadLine {
+      message: "this line needs a declaration above it, such as `crate NAME`",
+    }
+  }
 }
 
 fn Parser.declaration(self, name: Str) -> Declaration {
