@@ -77,6 +77,9 @@ pub fn Plan.name(self, place: Place) -> Str { @parties[place].name }
 
 pub fn Plan.artworks(self) -> List<Place> {
   claim every place in 0..@parties.size { result.has(place) == (@parties[place].kind == :artwork) }
+  claim every at, place in result {
+    place < @parties.size and (at == 0 or result[at - 1] < place)
+  }
 
   var places = List<Place>()
   for place, party in @parties {

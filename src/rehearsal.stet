@@ -218,6 +218,9 @@ pub fn rehearse(plan: Plan) -> Rehearsal {
     result.waiting.has(place) == (result.ending.ready_for(plan, place) is not none)
   }
 
+  // Nobody is named twice.
+  claim every at in 1..result.waiting.size { result.waiting[at - 1] < result.waiting[at] }
+
   var stage = Stage.new(plan), journal = Journal.new(plan)
   spec var history = History { turns: [], latest: stage }
   while stage.next_event(plan) is some(event) {

@@ -55,6 +55,7 @@ pub spec fn Stage.ready_for(self, plan: Plan, place: Int) -> Action? {
 
 pub fn Stage.unfinished(self, plan: Plan) -> List<Place> {
   claim every place: Place { result.has(place) == (@ready_for(plan, place) is not none) }
+  claim every at in 1..result.size { result[at - 1] < result[at] }
 
   var places = List<Place>()
   for place in 0..@steps_done.size {
