@@ -9,7 +9,21 @@ SPEC.md is a brief, so these are decisions that the owner may want to change.
   share no enclosing place are never close, since "outside" is the whole world.
 - **Which of two possible moves goes first?** The one whose mover or opener is declared first. Only
   that order is rehearsed, so a plan that relies on an order should say so with `wait until`.
+  If a courier can open a case just as the truck can drive in from the damp, the plan gets the all
+  clear or a breach by which is declared first, with no warning. The report could point out such ties.
 - **Does a broken condition stop the journey?** No. It's reported, and the rehearsal goes on.
+- **Is all of "outside" within reach?** Yes, however long two places have traveled, so a truck can
+  board a ferry an hour after it sailed. The alternative is to allow handovers only inside a place.
+- **Must a cue still hold for the step after it?** No. `wait until` notices even a brief cue, which
+  may have passed by the time the next step is taken. The alternative is to wait for it again.
+- **Does an empty plan go well?** Yes, so a generator that fails and prints nothing gets the all
+  clear. The alternative is to refuse a plan with no places.
+- **Is `artwork lot #12 in dock` a mistake?** No. From the `#` on it's a comment, so `lot` starts
+  outside. The alternative is to refuse a `#` before a digit.
+- **Are `Damp` and `damp` one condition?** No, so if both are declared, providing one doesn't harm
+  what avoids the other. The alternative is to refuse names that differ only in case.
+- **How large can a plan be?** The time grows with the square of its size, which suits a loan, but
+  not the move of a whole collection. That would take looking only at what each move affects.
 
 ## Rules that must always hold
 1. No artwork is ever duplicated or lost: everything is in exactly one place, and never inside itself.
@@ -28,13 +42,11 @@ SPEC.md is a brief, so these are decisions that the owner may want to change.
 - Case and accents matter in names, but not how an accent was typed. Invisible characters, such as a zero-width space or joiner, are dropped.
 - No place can be named `anyone`, `in`, `not` or `outside`.
 - A place can't name itself as its partner or companion, or have two `provides` or `blocks` lines for one condition.
-- A plan is UTF-8, and its statements can't hold control characters. Lines may end in LF, CR LF, CR or any of Unicode's other line breaks, and so does a comment.
+- A plan is UTF-8, and its statements can't hold control characters other than tabs. Lines may end in LF, CR LF, CR or any of Unicode's other line breaks, and so does a comment.
 - Any kind of space separates words, including a no-break one.
 - A plan is refused if its waits add up to more than 2^63 - 1 minutes.
 - A place doesn't get a condition that it provides itself.
-- Any two places that are both directly outside are side by side, however long they have traveled.
-- Waits that are over end before the next move, so `wait until` notices even a brief cue. The cue may have passed by the time the next step is taken.
 - The clock runs on only when nothing can move. The ending time includes waits after the last move.
 - A consent that's never used counts as being left waiting.
 - A breach is one unbroken stretch in which a need isn't met. A section of the report with nothing to say is left out.
-- An empty plan is valid, and goes well.
+- A need that's written twice is checked, and its breaches counted, twice.

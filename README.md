@@ -10,6 +10,7 @@ custody history, any broken handling conditions and anyone left waiting.
 
 With no file, it reads standard input. It exits with 0 if all went well, 1 if a condition was broken
 or anyone was left waiting, 2 if the plan can't be read, and 3 if the report can't be written.
+A pipe that's closed early, as by `head`, ends it with 141.
 
 ## An example
 
@@ -124,7 +125,8 @@ that order is rehearsed, so use `wait until` wherever the order matters.
 
 ## What's proved, and what's tested
 
-These are proved of the rehearsal of any plan, once it has been read:
+These are proved of the rehearsal of any plan, once it has been read. They say nothing of the other
+orders in which its moves could have come.
 
 - Nothing is duplicated or lost. Every place has one holder or is outside, and none is inside itself.
 - Entering or leaving carries all that's inside, packed as it was, and moves nothing else. Opening
@@ -136,12 +138,12 @@ These are proved of the rehearsal of any plan, once it has been read:
   recorded move, and the place was a party to no other move.
 - The clock never runs back, and runs on only when nothing can move. A timed wait lasts exactly its
   length. The end of a wait uses up that one step, and moves nothing.
-- Every artwork has a custody history, which is true at the start and after every move. It has one
+- Every artwork has one custody history, which is true at the start and after every move. It has one
   entry for the start, one for each move that changed what encloses the artwork, and no others.
 - Every need has a record of whether it was met, which is true at the start and after every move.
   Each unbroken stretch in which it wasn't met counts as one breach.
 - The rehearsal ends, and only when no move or wait can go on. Those left waiting are exactly those
-  with steps left.
+  with steps left, each once.
 - It counts as having gone well exactly when every script finished and no need was unmet, however
   briefly.
 
@@ -159,8 +161,9 @@ separate, plain model rehearses random plans and writes its own report, which ha
 one to the letter, so a breach, a change of custody or a stuck place that's left out is noticed.
 Those plans have up to seven places. For much larger ones, a script counts the report's rows.
 
-The proofs are about runs that don't crash. That the program never does is only tested: indexes and
-arithmetic are checked at run time.
+The proofs are about runs that aren't cut off and don't crash. That the program never crashes is
+only tested: indexes and arithmetic are checked at run time.
 
 There's no limit on a plan's size, but every place and need is looked at after each move. A thousand
-crated artworks take a fifth of a second, and five thousand take five seconds.
+crated artworks take a fifth of a second, five thousand take five seconds, and twenty thousand take
+over two minutes.
