@@ -1,5 +1,4 @@
 import random
-import extra/ucd/breaks
 import ./model
 import ./plan { Party }
 
@@ -57,10 +56,12 @@ test "a comment ends at a word processor's line break too" {
 test "a comment ends just where Unicode says that a line does" {
   for code in 0..=0xffff {
     char = Char.of(u32(code)) else continue
-    note = "# Plaster.{char}fly"
-    line_count = breaks.line_segments(note).list().count(part => part.break_kind == :mandatory)
-    expected: List<Text> = if line_count == 2 { ["2: no statement begins with `fly`"] } else { [] }
-    expect (code, mistakes_in(note)) == (code, expected)
+
+    // Whitespace is either a gap in a line, or the end of one.
+    is_gap = char == '\t' or unicode.category(char) == :space_separator
+    ends_line = char.is_space() and not is_gap
+    expected: List<Text> = if ends_line { ["2: no statement begins with `fly`"] } else { [] }
+    expect (code, mistakes_in("# Plaster.{char}fly")) == (code, expected)
   }
 }
 
