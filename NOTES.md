@@ -9,8 +9,8 @@ SPEC.md is a brief, so these are decisions that the owner may want to change.
   share no enclosing place are never close, since "outside" is the whole world.
 - **Which of two possible moves goes first?** The one whose mover or opener is declared first. Only
   that order is rehearsed, so a plan that relies on an order should say so with `wait until`.
-  If a courier can open a case just as the truck can drive in from the damp, the plan gets the all
-  clear or a breach by which is declared first, with no warning. The report could point out such ties.
+  If a courier can step into an office just as the case can be unloaded, a breach comes or goes with
+  the order of their declarations, and nothing warns of it. The report could point out such ties.
 - **Does a broken condition stop the journey?** No. It's reported, and the rehearsal goes on.
 - **Is all of "outside" within reach?** Yes, however long two places have traveled, so a truck can
   board a ferry an hour after it sailed. The alternative is to allow handovers only inside a place.
