@@ -143,3 +143,47 @@ test "a garbled plan is refused or rehearsed, without a panic" (
 
   expect report.describe(plan, rehearsal.rehearse(plan)).ends_with("left waiting.\n")
 }
+
+fn refusal(message: Str) -> CommandResult {
+  CommandResult { exit_code: 2, stderr: "rehearse: {message}\n" }
+}
+
+test "a number after a name is refused, and isn't taken for a comment" with scenarios {
+  lot = "condition damp\nsite dock\n  provides damp\nartwork lot #12 in dock\n  avoids damp\n"
+  advice = "can't be a name, and a comment needs a space after its `#`"
+  with_tool(() => {
+    expect run_command("", input: lot) == refusal("line 4: `#12` {advice}")
+    expect run_command("", input: "crate case\n  admit bust\nartwork bust\n  enter case #B2\n")
+      == refusal("line 4: `#B2` {advice}")
+  })
+}
+
+test "a comment may fill a line or follow a lone #, and may hold any words" with scenarios {
+  plan = """
+    #1 of two loans
+    ####
+    condition damp #
+    site dock # see #12 and ##
+      provides damp
+      #blocks damp
+    artwork lot#12 in dock # 12 is its number
+      avoids damp
+
+    """
+  with_tool(() => {
+    expect run_command("", input: plan) == CommandResult {
+      exit_code: 1,
+      stdout: """
+        Custody of lot#12
+          0:00  start  in dock
+
+        Broken conditions
+          lot#12 avoids damp (line 8)
+            0:00  start  broken, and never restored
+
+        0 moves, ending at 0:00: 1 breach, nobody left waiting.
+
+        """,
+    }
+  })
+}
