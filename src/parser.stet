@@ -51,6 +51,12 @@ fn is_line_break(char: Char) -> Bool {
 
 // A comment begins where a word does, so a name such as `lot#12` stays whole.
 fn statement_of(line: Str) -> List<Str> {
+  // Unless the line is all comment, no word is dropped before a `#` that stands alone.
+  spec written = unicode.words(line)
+  claim if written.size > 0 and not written[0].starts_with("#") {
+    result == written[..written.find_where(word => word == "#") else written.size]
+  }
+
   var words = unicode.words(line)
   if words.find_where(word => word.starts_with("#")) is some(comment) { words.truncate(comment) }
   words

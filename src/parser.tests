@@ -270,3 +270,24 @@ test "a faulty declaration is the only mistake, whatever good lines are under it
 
   expect mistakes_in(lines.join("\n")).map(mistake => "{mistake.cut(':').0}") == expected
 }
+
+// In a declaration the word comes after the name, which other lines rely on.
+test "a word that begins with # faults its own line and no other, wherever it stands" (seed: Int) {
+  var rng = random.new(seed), lines = List<Text>(), expected = List<Text>()
+  for line in model.random_world(seed).plan_text().lines() {
+    var words = line.words().list()
+    if rng.chance(0.3) {
+      stray = ["#12", "#note", "##", "#t0", "#é#", "#\u{1b}"][rng.below(6)]
+      declares = words[0] == "condition" or Kind.from_name(words[0]) is not none
+      words.insert(rng.between(if declares { 2 } else { 1 }, words.size), stray)
+      words.push(["", "more words", "#13", "# A note."][rng.below(4)])
+      expected.push(
+        "{lines.size + 1}: `{stray}` can't be a name, and a comment needs a space after its `#`"
+      )
+    }
+
+    lines.push(words.join(" "))
+  }
+
+  expect mistakes_in(lines.join("\n")) == expected
+}
