@@ -18,8 +18,6 @@ SPEC.md is a brief, so these are decisions that the owner may want to change.
   may have passed by the time the next step is taken. The alternative is to wait for it again.
 - **Does an empty plan go well?** Yes, so a generator that fails and prints nothing gets the all
   clear. The alternative is to refuse a plan with no places.
-- **Is `artwork lot #12 in dock` a mistake?** No. From the `#` on it's a comment, so `lot` starts
-  outside. The alternative is to refuse a `#` before a digit.
 - **Are `Damp` and `damp` one condition?** No, so if both are declared, providing one doesn't harm
   what avoids the other. The alternative is to refuse names that differ only in case.
 - **How large can a plan be?** The time grows with the square of its size, which suits a loan, but
@@ -34,10 +32,12 @@ SPEC.md is a brief, so these are decisions that the owner may want to change.
 6. The rehearsal always ends, and only when nobody can go on. Whoever is left waiting is named.
 7. The list of moves has every move that's made, with its time. No step is skipped, and the clock never runs back.
 8. A plan gets the all clear exactly when everyone finishes and no condition is ever broken.
+9. A plan is never rehearsed if a statement has a word that begins with `#`.
 
 ## Other rules
 - A plan with any mistake isn't rehearsed. Every faulty line is reported, with its number.
 - Under a declaration that repeats a name, or has none, a line is faulted only for what would be wrong in any place's script. A line with a misspelled kind isn't a declaration, so the lines under it belong to the place above.
+- A line gets one message. If it has words such as `#12`, the message is about the first of them, whatever else is wrong. The line still declares the place or condition that it names before that word.
 - A mistake's message shows any control character that it quotes as an escape, such as `\x1b`.
 - Case and accents matter in names, but not how an accent was typed. Invisible characters, such as a zero-width space or joiner, are dropped.
 - No place can be named `anyone`, `in`, `not` or `outside`.

@@ -77,13 +77,18 @@ Left waiting
 
 ## The language
 
-Each line is one statement, and belongs to the nearest place that's declared above it. A `#` at the
-start of a word begins a comment, and indentation is only for the reader.
+Each line is one statement, and belongs to the nearest place that's declared above it. Indentation
+is only for the reader.
+
+**Comments.** A line whose first word begins with `#` is all comment. After a statement, a comment
+begins only at a `#` that stands alone as a word, and may hold any words. Any other word in a
+statement that begins with `#`, such as `#12`, `#note` or `##`, is a mistake. So `lot#12` is one
+name and `lot #12` is refused, but `lot # 12` is `lot`, and a comment from the `#` on.
 
 **Places.** `KIND NAME` declares a place that starts outside, and `KIND NAME in PLACE` one that
 starts in a place declared above it. The kinds are `site`, `vehicle`, `crate`, `person` and
-`artwork`. They all behave alike, but an artwork gets a custody history. A name is any one word,
-such as `lot#12`.
+`artwork`. They all behave alike, but an artwork gets a custody history. A name is any one word
+that doesn't begin with `#`.
 
 **Moves.** A script runs from top to bottom. A move happens only when both scripts have come to
 their halves of it, and the two places are within reach.

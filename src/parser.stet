@@ -49,7 +49,7 @@ fn is_line_break(char: Char) -> Bool {
   char is '\n' | '\u{b}' | '\u{c}' | '\r' | '\u{85}' | '\u{2028}' | '\u{2029}'
 }
 
-// A comment begins where a word does, so a name such as `lot#12` stays whole.
+// A line's words, up to its comment. A word such as `#12` is kept, so that it can be refused.
 fn statement_of(line: Str) -> List<Str> {
   // Unless the line is all comment, no word is dropped before a `#` that stands alone.
   spec written = unicode.words(line)
@@ -58,7 +58,8 @@ fn statement_of(line: Str) -> List<Str> {
   }
 
   var words = unicode.words(line)
-  if words.find_where(word => word.starts_with("#")) is some(comment) { words.truncate(comment) }
+  if words is [first, ..] and first.starts_with("#") { return [] }
+  if words.find_where(word => word == "#") is some(comment) { words.truncate(comment) }
   words
 }
 
@@ -73,6 +74,11 @@ fn read_plan(lines: [List<Str>]) -> Plan {
     every name, declared in find_declarations(lines) { is_named(result, declared.place, name) }
   }
 
+  // No statement has a word that might have been meant as a comment.
+  claim if succeeds {
+    every words in lines { not words.any(word => word.starts_with("#")) }
+  }
+
   var parser = Parser { declarations: find_declarations(lines), conditions: find_conditions(lines) }
   var mistakes = List<Mistake>()
   spec declarations = parser.declarations
@@ -83,13 +89,23 @@ fn read_plan(lines: [List<Str>]) -> Plan {
 
     if words.is_empty() { continue }
     source = Source { line: index + 1, text: words.join(" ") }
-    parser.read_line(words, source) catch e {
-      mistakes.push(Mistake { line: source.line, message: e.message })
+    var fault: BadLine? = none
+    parser.read_line(words, source) catch e { fault = e }
+
+    // A line with a stray `#` is read all the same, since other lines need what it declares.
+    if (stray_hash(words) else fault) is some(bad) {
+      mistakes.push(Mistake { line: source.line, message: bad.message })
     }
   }
 
   if not mistakes.is_empty() { fail BadPlan { mistakes } }
   parser.plan
+}
+
+// In `artwork lot #12 in dock`, there's no telling whether `#12` is a comment or part of the name.
+fn stray_hash(words: [Str]) -> BadLine? {
+  stray = try words.first_where(word => word.starts_with("#"))
+  BadLine { message: "`{stray}` can't be a name, and a comment needs a space after its `#`" }
 }
 
 // Numbers the places first, so that a script can name one that's declared further down.
@@ -120,7 +136,8 @@ fn find_declarations(lines: [List<Str>]) -> Map<Text, Declaration> {
 fn find_conditions(lines: [List<Str>]) -> Set<Text> {
   var conditions = Set<Text>()
   for words in lines {
-    if words is ["condition", name] { conditions.add(name) }
+    ["condition", name, ..] = words else continue
+    if words.size == 2 or words[2].starts_with("#") { conditions.add(name) }
   }
 
   conditions

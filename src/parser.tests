@@ -66,10 +66,21 @@ test "a comment ends just where Unicode says that a line does" {
 }
 
 test "a # inside a word is part of it" {
-  plan = parse("site dock\nartwork lot#12 in dock #on loan")
+  plan = parse("site dock\nartwork lot#12 in dock # on loan")
   expect plan.name(1) == "lot#12" and plan.start.holders == [none, 0]
   expect mistakes_in("crate case#1\nvehicle truck\nadmit case#2")
     == ["3: nothing named `case#2` is declared"]
+}
+
+test "a word that begins with # is no name for a place or a condition" {
+  kind = each("crate", "condition")
+  expect mistakes_in("{kind} #12")
+    == ["1: `#12` can't be a name, and a comment needs a space after its `#`"]
+}
+
+test "a # that stands alone begins a comment, even before a number" {
+  plan = parse("site dock\nartwork lot # 12 in dock")
+  expect plan.name(1) == "lot" and plan.start.holders == [none, none]
 }
 
 test "a faulty declaration is refused" {
@@ -189,7 +200,7 @@ test "spacing, comments and line endings change nothing" (seed: Int) {
   var rng = random.new(seed), messy = ""
   for line in text.lines() {
     gap = [" ", "\t", " \t  ", "\u{a0}", " \u{3000}"][rng.below(5)]
-    comment = ["", " #", " # crate t0 # in t1", "\t#\u{1b} é"][rng.below(4)]
+    comment = ["", " #", " # crate t0 # in t1", "\t#\u{a0}\u{1b} #é"][rng.below(4)]
     end = ["\n", "\r\n", "\r", "\u{b}", "\u{85}", "\u{2028}", "\u{2029}"][rng.below(7)]
     messy += gap.repeat(rng.below(2)) + line.replace(" ", gap) + comment + end
   }
