@@ -187,3 +187,23 @@ test "a comment may fill a line or follow a lone #, and may hold any words" with
     }
   })
 }
+
+test "a condition that's declared in two spellings is refused" with scenarios {
+  damp = "condition damp\ncondition Damp\nsite dock\n  provides Damp\nartwork bust in dock\n  avoids damp\n"
+  mist = "condition buée\nsite quai\n  provides BUÉE\nartwork buste in quai\n  avoids buée\ncondition BUÉE\n"
+  with_tool(() => {
+    expect run_command("", input: damp)
+      == refusal("line 2: `Damp` differs only in capitals from `damp`, on line 1")
+    expect run_command("", input: mist)
+      == refusal("line 6: `BUÉE` differs only in capitals from `buée`, on line 1")
+  })
+}
+
+test "accents tell conditions apart, and capitals tell places apart" with scenarios {
+  conditions = "condition buée\ncondition buee\ncondition buée\n"
+  places = "site Dock\n  provides buee\ncrate dock in Dock\n  avoids buée\n"
+  with_tool(() => {
+    expect run_command("", input: conditions + places)
+      == CommandResult { stdout: "0 moves, ending at 0:00: no breaches, nobody left waiting.\n" }
+  })
+}
