@@ -302,3 +302,55 @@ test "a word that begins with # faults its own line and no other, wherever it st
 
   expect mistakes_in(lines.join("\n")) == expected
 }
+
+fn clash(line: Int, name: Str, earlier_line: Int, earlier: Str) -> Text {
+  "{line}: `{name}` differs only in capitals from `{earlier}`, on line {earlier_line}"
+}
+
+// Any two in a row differ only in capitals. No two from different rows do.
+const spellings: List<List<Text>> = [
+  ["damp", "Damp", "DAMP", "dAmP"],
+  ["buée", "Buée", "BUÉE"],
+  ["buee", "BUEE"],
+  ["сырость", "Сырость", "СЫРОСТЬ"],
+  ["ατμός", "Ατμός", "ΑΤΜΌΣ"],
+  ["ατμος", "ΑΤΜΟΣ"],
+  ["stoß-1", "Stoß-1", "STOSS-1", "STOß-1"],
+  ["maße", "Maße", "MAẞE"],
+  ["masse", "Masse"],
+  ["ışık", "Işık", "IŞIK"],
+  ["kir", "Kir", "KİR"],
+  ["kır", "Kır"],
+  ["湿気"],
+]
+
+test "just the conditions that were spelled otherwise above are faulted" (seed: Int) {
+  var rng = random.new(seed), lines: List<Text> = ["site dock"], expected = List<Text>()
+  var declared = List<(Int, Text, Int)>()  // Each has its row, its name and its line.
+  for _ in 0..rng.below(30) {
+    row = rng.below(spellings.size)
+    name = spellings[row][rng.below(spellings[row].size)]
+    lines += ["needs {name}", "condition {name}", "avoids {name}"]
+    line = lines.size - 1
+    if declared.first_where(other => other.0 == row and other.1 != name) is some(first) {
+      expected.push(clash(line, name, first.2, first.1))
+    }
+
+    declared.push((row, name, line))
+  }
+
+  expect mistakes_in(lines.join("\n")) == expected
+}
+
+test "a letter of any alphabet can't be told from its capital" {
+  for code in 0..=0x1ffff {
+    char = Char.of(u32(code)) else continue
+    if not unicode.is_lower(char) and not unicode.is_upper(char) { continue }
+    name = unicode.nfc("{char}")
+    for recased in [unicode.upper(name), unicode.lower(name), "{unicode.title_char(char)}"] {
+      other = unicode.nfc(recased)
+      expected: List<Text> = if other == name { [] } else { [clash(2, other, 1, name)] }
+      expect mistakes_in("condition {name}\ncondition {other}\nsite dock") == expected
+    }
+  }
+}
