@@ -18,8 +18,6 @@ SPEC.md is a brief, so these are decisions that the owner may want to change.
   may have passed by the time the next step is taken. The alternative is to wait for it again.
 - **Does an empty plan go well?** Yes, so a generator that fails and prints nothing gets the all
   clear. The alternative is to refuse a plan with no places.
-- **Are `Damp` and `damp` one condition?** No, so if both are declared, providing one doesn't harm
-  what avoids the other. The alternative is to refuse names that differ only in case.
 - **How large can a plan be?** The time grows with the square of its size, which suits a loan, but
   not the move of a whole collection. That would take looking only at what each move affects.
 
@@ -33,6 +31,7 @@ SPEC.md is a brief, so these are decisions that the owner may want to change.
 7. The list of moves has every move that's made, with its time. No step is skipped, and the clock never runs back.
 8. A plan gets the all clear exactly when everyone finishes and no condition is ever broken.
 9. A plan is never rehearsed if a statement has a word that begins with `#`.
+10. A plan is never rehearsed if two of its conditions differ only in capitals, in any alphabet.
 
 ## Other rules
 - A plan with any mistake isn't rehearsed. Every faulty line is reported, with its number.
@@ -40,6 +39,8 @@ SPEC.md is a brief, so these are decisions that the owner may want to change.
 - A line gets one message. If it has words such as `#12`, the message is about the first of them, whatever else is wrong. The line still declares the place or condition that it names before that word.
 - A mistake's message shows any control character that it quotes as an escape, such as `\x1b`.
 - Case and accents matter in names, but not how an accent was typed. Invisible characters, such as a zero-width space or joiner, are dropped.
+- A `condition` line is compared with every one above it, so in `damp`, `Damp`, `damp` both later lines are mistakes.
+- `SS` counts as the capital of `ß`, `I` as that of both `i` and `ı`, and `İ` as that of `i`. Different small letters tell conditions apart, as in `maße` and `masse`, or `kir` and `kır`.
 - No place can be named `anyone`, `in`, `not` or `outside`.
 - A place can't name itself as its partner or companion, or have two `provides` or `blocks` lines for one condition.
 - A plan is UTF-8, and its statements can't hold control characters other than tabs. Lines may end in LF, CR LF, CR or any of Unicode's other line breaks, and so does a comment.

@@ -110,8 +110,10 @@ from the start.
 | `wait until A in B` | A is inside B, at any depth |
 | `wait until A not in B` | it isn't |
 
-**Conditions.** `condition NAME` declares one, anywhere in the plan. The lines below aren't steps:
-they apply for the whole journey, and needs are checked at the start and after every move.
+**Conditions.** `condition NAME` declares one, anywhere in the plan. It may be declared again in the
+same spelling, but not in one that differs only in capitals, such as `damp` and `Damp`. The lines
+below aren't steps: they apply for the whole journey, and needs are checked at the start and after
+every move.
 
 | Line | Meaning |
 |-|-|

@@ -1,6 +1,7 @@
 // Reads a plan. Each line is one statement, which its first word identifies, and belongs to the
 // nearest declaration above it. Indentation means nothing.
 import unicode
+import ./capitals
 import ./minutes { Minutes }
 import ./nest { Place }
 import ./plan { Action, Cue, Demand, Kind, Need, Partner, Plan, Source, Step }
@@ -19,7 +20,9 @@ type Owner = nobody | unknown | known(Place)
 
 type Parser {
   declarations: Map<Text, Declaration>,
-  conditions: Set<Text>,
+  conditions: Map<Text, Int>,  // Each has the first line that declares it.
+  // The conditions by `capitals.key`, in the order of those lines.
+  spellings: Map<Text, List<Text>>,
   plan: Plan = Plan.new(),
   owner: Owner = :nobody,
   total_wait: Minutes = 0,  // The clock can't pass this, so it can't overflow either.
@@ -79,7 +82,9 @@ fn read_plan(lines: [List<Str>]) -> Plan {
     every words in lines { not words.any(word => word.starts_with("#")) }
   }
 
-  var parser = Parser { declarations: find_declarations(lines), conditions: find_conditions(lines) }
+  conditions = find_conditions(lines)
+  spellings = conditions.keys().group_by(name => capitals.key(name))
+  var parser = Parser { declarations: find_declarations(lines), conditions, spellings }
   var mistakes = List<Mistake>()
   spec declarations = parser.declarations
   for index, words in lines {
@@ -133,11 +138,13 @@ fn find_declarations(lines: [List<Str>]) -> Map<Text, Declaration> {
 }
 
 // Conditions have to be declared, or a misspelled `provides` could hide a danger.
-fn find_conditions(lines: [List<Str>]) -> Set<Text> {
-  var conditions = Set<Text>()
-  for words in lines {
+fn find_conditions(lines: [List<Str>]) -> Map<Text, Int> {
+  var conditions = Map<Text, Int>()
+  for index, words in lines {
     ["condition", name, ..] = words else continue
-    if words.size == 2 or words[2].starts_with("#") { conditions.add(name) }
+    if words.size == 2 or words[2].starts_with("#") {
+      _ = conditions.get_or_insert(name, index + 1)
+    }
   }
 
   conditions
@@ -162,7 +169,7 @@ fn Parser.read_line(edit self, words: [Str], source: Source) {
     @declare(kind, rest, source.line)
   } else {
     match verb {
-      "condition" => _ = one_word(rest, "`condition NAME`")
+      "condition" => @check_spelling(one_word(rest, "`condition NAME`"), source.line)
       "provides" | "blocks" => @read_effect(verb, rest)
       "needs" | "avoids" => {
         demand = @read_demand(verb, rest)
@@ -212,6 +219,19 @@ fn Parser.read_holder(self, words: [Str], line: Int, usage: BadLine) -> Place? {
   }
 
   holder.place
+}
+
+// If `damp` and `Damp` were both conditions, providing one wouldn't harm what avoids the other.
+fn Parser.check_spelling(self, name: Str, line: Int) {
+  for other in @spellings[capitals.key(name)] {
+    other_line = @conditions[other]
+    if other_line >= line { return }
+    if capitals.are_the_only_difference(name, other) {
+      fail BadLine {
+        message: "`{name}` differs only in capitals from `{other}`, on line {other_line}",
+      }
+    }
+  }
 }
 
 fn Parser.read_effect(edit self, verb: Str, words: [Str]) {

@@ -342,6 +342,11 @@ test "just the conditions that were spelled otherwise above are faulted" (seed: 
   expect mistakes_in(lines.join("\n")) == expected
 }
 
+test "a spelling that's declared again is faulted only once another has come above it" {
+  expect mistakes_in("condition dry\ncondition dry\ncondition Dry\ncondition dry\nsite dock")
+    == [clash(3, "Dry", 1, "dry"), clash(4, "dry", 3, "Dry")]
+}
+
 test "a letter of any alphabet can't be told from its capital" {
   for code in 0..=0x1ffff {
     char = Char.of(u32(code)) else continue
