@@ -16,8 +16,6 @@ test "a plan comes from a file or from standard input" with scenarios {
   with_tool(() => {
     expect run_command("loading.plan") == expected
     expect run_command("", input: loading) == expected
-    expect run_command("", input: "")
-      == CommandResult { stdout: "0 moves, ending at 0:00: no breaches, nobody left waiting.\n" }
     expect run_command("--help").stdout.contains("usage")
   })
 }
@@ -204,6 +202,29 @@ test "accents tell conditions apart, and capitals tell places apart" with scenar
   places = "site Dock\n  provides buee\ncrate dock in Dock\n  avoids buée\n"
   with_tool(() => {
     expect run_command("", input: conditions + places)
+      == CommandResult { stdout: "0 moves, ending at 0:00: no breaches, nobody left waiting.\n" }
+  })
+}
+
+test "a plan with no places is refused" with scenarios {
+  plan = each("", " \n\n", "# The spring loan\ncondition climate\n", "\u{feff}#site dock")
+  scenarios.run(main, autostart: false, files: [("loan.plan", plan)], () => {
+    expect run_command("", input: plan) == refusal("the plan has no places")
+    expect run_command("loan.plan") == refusal("the plan has no places")
+  })
+}
+
+test "a plan with faulty lines and no places is refused for those lines alone" with scenarios {
+  with_tool(() => {
+    expect run_command("", input: "condition dry\nsight dock\n")
+      == refusal("line 2: no statement begins with `sight`")
+  })
+}
+
+test "one place is enough for a plan" with scenarios {
+  kind = each("site", "vehicle", "crate", "person")
+  with_tool(() => {
+    expect run_command("", input: "{kind} a")
       == CommandResult { stdout: "0 moves, ending at 0:00: no breaches, nobody left waiting.\n" }
   })
 }
