@@ -31,6 +31,9 @@ type Parser {
 const reserved_words: List<Text> = ["anyone", "in", "not", "outside"]
 
 pub fn parse(text: Str) -> Plan {
+  // There's something to rehearse.
+  claim if succeeds { result.parties.size > 0 }
+
   // A page break at the start of a line doesn't add one, so numbers agree with an editor's.
   plain = as_seen(text).replace("\r\n", "\n").replace("\n\u{c}", "\n")
   read_plan(unicode.split_where(plain, is_line_break).map(line => statement_of(line)))
