@@ -16,8 +16,6 @@ SPEC.md is a brief, so these are decisions that the owner may want to change.
   board a ferry an hour after it sailed. The alternative is to allow handovers only inside a place.
 - **Must a cue still hold for the step after it?** No. `wait until` notices even a brief cue, which
   may have passed by the time the next step is taken. The alternative is to wait for it again.
-- **Does an empty plan go well?** Yes, so a generator that fails and prints nothing gets the all
-  clear. The alternative is to refuse a plan with no places.
 - **How large can a plan be?** The time grows with the square of its size, which suits a loan, but
   not the move of a whole collection. That would take looking only at what each move affects.
 
@@ -32,9 +30,10 @@ SPEC.md is a brief, so these are decisions that the owner may want to change.
 8. A plan gets the all clear exactly when everyone finishes and no condition is ever broken.
 9. A plan is never rehearsed if a statement has a word that begins with `#`.
 10. A plan is never rehearsed if two of its conditions differ only in capitals, in any alphabet.
+11. A plan is never rehearsed if it declares no place.
 
 ## Other rules
-- A plan with any mistake isn't rehearsed. Every faulty line is reported, with its number.
+- A plan with any mistake isn't rehearsed. Every faulty line is reported, with its number. "The plan has no places" has no number, and is said only if no line is faulty.
 - Under a declaration that repeats a name, or has none, a line is faulted only for what would be wrong in any place's script. A line with a misspelled kind isn't a declaration, so the lines under it belong to the place above.
 - A line gets one message. If it has words such as `#12`, the message is about the first of them, whatever else is wrong. The line still declares the place or condition that it names before that word.
 - A mistake's message shows any control character that it quotes as an escape, such as `\x1b`.

@@ -88,7 +88,7 @@ name and `lot #12` is refused, but `lot # 12` is `lot`, and a comment from the `
 **Places.** `KIND NAME` declares a place that starts outside, and `KIND NAME in PLACE` one that
 starts in a place declared above it. The kinds are `site`, `vehicle`, `crate`, `person` and
 `artwork`. They all behave alike, but an artwork gets a custody history. A name is any one word
-that doesn't begin with `#`.
+that doesn't begin with `#`. A plan has to declare at least one place.
 
 **Moves.** A script runs from top to bottom. A move happens only when both scripts have come to
 their halves of it, and the two places are within reach.

@@ -48,8 +48,10 @@ fn main() -> u8 {
   text = input.utf8() else return complain(bad_plan, "the plan isn't UTF-8 text")
   plan = parser.parse(text) catch e {
     for mistake in e.mistakes {
+      position = if mistake.line is some(line) { "line {line}: " } else { "" }
+
       // A message may quote the plan, and `print_error` alone would let color codes through.
-      io.print_error("rehearse: line {mistake.line}: {system.unquoted_line(mistake.message)}")
+      io.print_error("rehearse: {position}{system.unquoted_line(mistake.message)}")
     }
 
     return bad_plan

@@ -6,7 +6,8 @@ import ./minutes { Minutes }
 import ./nest { Place }
 import ./plan { Action, Cue, Demand, Kind, Need, Partner, Plan, Source, Step }
 
-pub data Mistake { line: Int, message: Text }
+// A mistake in the plan as a whole has no line.
+pub data Mistake { line: Int?, message: Text }
 
 // Every mistake in the plan, in order.
 pub data BadPlan { mistakes: List<Mistake> }
@@ -36,7 +37,12 @@ pub fn parse(text: Str) -> Plan {
 
   // A page break at the start of a line doesn't add one, so numbers agree with an editor's.
   plain = as_seen(text).replace("\r\n", "\n").replace("\n\u{c}", "\n")
-  read_plan(unicode.split_where(plain, is_line_break).map(line => statement_of(line)))
+  plan = read_plan(unicode.split_where(plain, is_line_break).map(line => statement_of(line)))
+  if plan.parties.is_empty() {
+    fail BadPlan { mistakes: [Mistake { line: none, message: "the plan has no places" }] }
+  }
+
+  plan
 }
 
 // Words that look the same get the same bytes. Marks that change the direction of text are kept,

@@ -6,7 +6,9 @@ fn actions(party: Party) -> List<Action> { party.script.map(step => step.action)
 
 fn mistakes_in(text: Str) -> List<Text> {
   _ = parse(text) catch e {
-    return e.mistakes.map(mistake => "{mistake.line}: {mistake.message}")
+    return e.mistakes.map(mistake => {
+      if mistake.line is some(line) { "{line}: {mistake.message}" } else { mistake.message }
+    })
   }
 
   []
@@ -61,7 +63,7 @@ test "a comment ends just where Unicode says that a line does" {
     is_gap = char == '\t' or unicode.category(char) == :space_separator
     ends_line = char.is_space() and not is_gap
     expected: List<Text> = if ends_line { ["2: no statement begins with `fly`"] } else { [] }
-    expect (code, mistakes_in("# Plaster.{char}fly")) == (code, expected)
+    expect (code, mistakes_in("# Plaster.{char}fly\nsite dock")) == (code, expected)
   }
 }
 
