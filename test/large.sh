@@ -62,3 +62,13 @@ awk 'BEGIN {
 }' > plan
 expect_summary 1 '1 move, ending at 0:00: 1 breach, nobody left waiting.'
 grep -q 'move 1  broken when c0 leaves store' out
+
+# Among 100,000 conditions, one has a second spelling.
+awk 'BEGIN {
+  for (i = 0; i < 100000; i++) print "condition damp" i
+  print "site dock"
+}' > plan
+expect_summary 0 '0 moves, ending at 0:00: no breaches, nobody left waiting.'
+echo 'condition Damp99999' >> plan
+expect_summary 2 '' 2> err
+grep -qx 'rehearse: line 100002: `Damp99999` .* `damp99999`, on line 100000' err
