@@ -1,23 +1,7 @@
 # Notes
 
 ## Open questions about the spec
-SPEC.md is a brief, so these are decisions that the owner may want to change.
-
-- **What does opening do?** It sets everything in the container down beside it, in one move. The
-  container stays, empty, and can be packed again for the way home.
-- **How close is "close"?** The plan says, as a number of walls between the two. Two things that
-  share no enclosing place are never close, since "outside" is the whole world.
-- **Which of two possible moves goes first?** The one whose mover or opener is declared first. Only
-  that order is rehearsed, so a plan that relies on an order should say so with `wait until`.
-  If a courier can step into an office just as the case can be unloaded, a breach comes or goes with
-  the order of their declarations, and nothing warns of it. The report could point out such ties.
-- **Does a broken condition stop the journey?** No. It's reported, and the rehearsal goes on.
-- **Is all of "outside" within reach?** Yes, however long two places have traveled, so a truck can
-  board a ferry an hour after it sailed. The alternative is to allow handovers only inside a place.
-- **Must a cue still hold for the step after it?** No. `wait until` notices even a brief cue, which
-  may have passed by the time the next step is taken. The alternative is to wait for it again.
-- **How large can a plan be?** The time grows with the square of its size, which suits a loan, but
-  not the move of a whole collection. That would take looking only at what each move affects.
+None.
 
 ## Rules that must always hold
 1. No artwork is ever duplicated or lost: everything is in exactly one place, and never inside itself.

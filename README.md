@@ -101,6 +101,9 @@ their halves of it, and the two places are within reach.
 
 B can say `anyone` in place of A's name. Each consent is good for one move.
 
+All of outside is within reach, however long two places have traveled, so a truck can board a ferry
+an hour after it sailed. To keep the sea apart from the road, declare a site for each.
+
 **Waits.** Moves take no time, so write a drive as a wait. The report's times are hours and minutes
 from the start.
 
@@ -110,10 +113,12 @@ from the start.
 | `wait until A in B` | A is inside B, at any depth |
 | `wait until A not in B` | it isn't |
 
+`wait until` notices even a brief cue, which needn't still hold when the step after it is taken.
+
 **Conditions.** `condition NAME` declares one, anywhere in the plan. It may be declared again in the
 same spelling, but not in one that differs only in capitals, such as `damp` and `Damp`. The lines
 below aren't steps: they apply for the whole journey, and needs are checked at the start and after
-every move.
+every move. A broken condition is reported, and doesn't stop the journey.
 
 | Line | Meaning |
 |-|-|
@@ -173,4 +178,4 @@ only tested: indexes and arithmetic are checked at run time.
 
 There's no limit on a plan's size, but every place and need is looked at after each move. A thousand
 crated artworks take a fifth of a second, five thousand take five seconds, and twenty thousand take
-over two minutes.
+over two minutes. That's enough for a loan, though not for moving a whole collection.
