@@ -159,10 +159,17 @@ orders in which its moves could have come.
 - It counts as having gone well exactly when every script finished and no need was unmet, however
   briefly.
 
-**Reading** is proved only for the places. If a plan's lines are accepted, its places are just those
-that they declare, each with the kind, name and starting holder of its line. The number that's looked
-up for a name is that place's. The rest is only tested: splitting the text into lines and words,
-reading steps and conditions, accepting a good plan and refusing a bad one.
+**Reading** is proved only in part.
+
+- If a plan's lines are accepted, its places are just those that they declare, each with the kind,
+  name and starting holder of its line. The number that's looked up for a name is that place's.
+- A plan that's accepted has at least one place.
+- A statement keeps all its words up to a `#` that stands alone, and isn't accepted if one of them
+  begins with `#`.
+
+The rest is only tested: splitting the text into lines and words, reading steps and conditions,
+refusing two conditions that differ only in capitals, refusing other mistakes, the messages for
+them all, and accepting a good plan.
 
 **The command** is proved to print the whole report of the plan that it read, and to exit with 0 or
 1 by that verdict, unless it exits with 3. A plan that's refused gets 2, and no report. Reading the
