@@ -7,14 +7,16 @@ None.
 1. No artwork is ever duplicated or lost: everything is in exactly one place, and never inside itself.
 2. Moving a container moves everything inside it, and nothing else.
 3. A handover happens only when both sides are ready for it, and within reach of each other.
-4. A broken handling condition is always reported, even if the very next move mends it.
+4. Every lapse is reported with its true times, even if it's allowed, lasts only a moment, or begins when nothing moves.
 5. The custody history shows every change in what encloses an artwork.
 6. The rehearsal always ends, and only when nobody can go on. Whoever is left waiting is named.
 7. The list of moves has every move that's made, with its time. No step is skipped, and the clock never runs back.
-8. A plan gets the all clear exactly when everyone finishes and no condition is ever broken.
+8. A plan gets the all clear exactly when everyone finishes and no lapse is a breach. So it never does if it leaves a need depending on a reserve that will run out.
 9. A plan is never rehearsed if a statement has a word that begins with `#`.
 10. A plan is never rehearsed if two of its conditions differ only in capitals, in any alphabet.
 11. A plan is never rehearsed if it declares no place.
+12. Holds change no move, custody history or ending time.
+13. A plan with no allowance and no hold gets the report and exit code that it got before there were any, and as fast.
 
 ## Other rules
 - A plan with any mistake isn't rehearsed. Every faulty line is reported, with its number. "The plan has no places" has no number, and is said only if no line is faulty.
@@ -25,12 +27,16 @@ None.
 - A `condition` line is compared with every one above it, so in `damp`, `Damp`, `damp` both later lines are mistakes.
 - `SS` counts as the capital of `ß`, `I` as that of both `i` and `ı`, and `İ` as that of `i`. Different small letters tell conditions apart, as in `maße` and `masse`, or `kir` and `kır`.
 - No place can be named `anyone`, `in`, `not` or `outside`.
-- A place can't name itself as its partner or companion, or have two `provides` or `blocks` lines for one condition.
+- A place can't name itself as its partner or companion, or have two `provides`, `blocks` or `holds` lines for one condition.
 - A plan is UTF-8, and its statements can't hold control characters other than tabs. Lines may end in LF, CR LF, CR or any of Unicode's other line breaks, and so does a comment.
 - Any kind of space separates words, including a no-break one.
-- A plan is refused if its waits add up to more than 2^63 - 1 minutes.
-- A place doesn't get a condition that it provides itself.
+- A plan is refused if its waits and holds add up to more than 2^63 - 1 minutes. An allowance doesn't count toward that, but each of its times has the same limit.
+- A place doesn't get a condition that it provides or holds itself.
+- A reserve fills and drains whether or not anything is inside. Opening a place leaves its reserve as it is, but what's set down beside it is no longer served.
+- A `hold` row names the nearest place around the need that holds the condition, since that one's reserve is the last to run out.
 - The clock runs on only when nothing can move. The ending time includes waits after the last move.
 - A consent that's never used counts as being left waiting.
-- A breach is one unbroken stretch in which a need isn't met. A section of the report with nothing to say is left out.
-- A need that's written twice is checked, and its breaches counted, twice.
+- A lapse that's too long still counts toward its line's total. Once the total is over `in all`, every later lapse is a breach, even one of a moment.
+- A need that's restored for only a moment has two lapses, and each is measured against `at a time` alone.
+- A section of the report with nothing to say is left out.
+- A need that's written twice is checked, and its breaches counted, twice. Each line has its own allowance and its own total.
