@@ -1,16 +1,17 @@
 // Runs all the scripts of a plan together, and records what happens.
 import ./handling
 import ./history { History }
+import ./lapses { Log, Occasion }
 import ./minutes { Minutes }
 import ./nest { Nest, Place }
 import ./plan { Action, Need, Partner, Plan }
 import ./stage { Move, Stage, holder_after }
-import ./timeline { Timeline, is_news, value_after }
+import ./timeline { Timeline, value_after }
 
 // The places around an artwork, from its holder outward.
 pub data Custody { artwork: Place, enclosing: Timeline<List<Place>> }
 
-pub data Inspection { need: Need, is_met: Timeline<Bool> }
+pub data Inspection { need: Need, log: Log }
 
 pub type Journal {
   pub readonly moves: List<Move> = [],
@@ -50,39 +51,30 @@ fn Custody.new(artwork: Place, start: Nest) -> Custody {
   Custody { artwork, enclosing }
 }
 
-spec fn Inspection.is_true_to(self, plan: Plan, nests: [Nest]) -> Bool {
-  @is_met.looks == nests.size and every move in 0..nests.size {
-    value_after(@is_met.changes, move) == handling.is_met(plan, nests[move], @need)
-  }
+spec fn Inspection.is_true_to(self, plan: Plan, nests: [Nest], times: [Minutes]) -> Bool {
+  nests.size == times.size
+    and (every move in 0..nests.size {
+      @log.says_met(move, times[move]) == handling.is_met(plan, nests[move], @need)
+    })
+    and every occasion: Occasion {
+      if @log.mentions(occasion) { times.get(occasion.move) == occasion.time }
+    }
 }
 
 fn Inspection.new(plan: Plan, need: Need) -> Inspection {
-  claim result.need == need and result.is_true_to(plan, [plan.start])
+  claim result.need == need and result.is_true_to(plan, [plan.start], [0])
 
-  var is_met = Timeline<Bool>.new()
-  is_met.record(handling.check(plan, plan.start, need))
-  Inspection { need, is_met }
+  var log = Log.new()
+  log.record(Occasion { move: 0, time: 0 }, handling.check(plan, plan.start, need))
+  Inspection { need, log }
 }
 
-// How many times the need went from met, or from the start, to broken.
-pub fn Inspection.breach_count(self) -> Size {
-  spec changes = @is_met.changes
-  spec moves = range_list(0, @is_met.looks)
-  claim result
-      == moves.count(move => is_news(changes, move) and value_after(changes, move) == false) by {
-    prove result == changes.count(change => value_after(changes, change.move) == false)
-    prove result == moves
-      .filter(move => is_news(changes, move))
-      .count(move => value_after(changes, move) == false)
-  }
-
-  @is_met.changes.count(change => not change.value)
-}
+pub fn Inspection.breach_count(self) -> Size { @log.lapses.size }
 
 // Every need was checked at the start and after every move.
 spec fn Journal.has_inspected_all(self, plan: Plan) -> Bool {
   @inspections.size == plan.needs.size and every at in 0..@inspections.size {
-    @inspections[at].need == plan.needs[at] and @inspections[at].is_true_to(plan, @nests)
+    @inspections[at].need == plan.needs[at] and @inspections[at].is_true_to(plan, @nests, @times)
   }
 }
 
@@ -120,8 +112,9 @@ fn Journal.record(edit self, plan: Plan, move: Move, time: Minutes, nest: Nest) 
     @custody[at].enclosing.record(nest.enclosing(@custody[at].artwork))
   }
 
+  occasion = Occasion { move: @moves.size + 1, time }
   for at in 0..@inspections.size {
-    @inspections[at].is_met.record(handling.check(plan, nest, @inspections[at].need))
+    @inspections[at].log.record(occasion, handling.check(plan, nest, @inspections[at].need))
   }
 
   @moves.push(move)
@@ -244,13 +237,6 @@ pub fn rehearse(plan: Plan) -> Rehearsal {
     }
 
     spec history = history.then(event, stage)
-  }
-
-  // Each breach that's on record is of a need that really was unmet.
-  prove every at, inspection in journal.inspections {
-    every change in inspection.is_met.changes {
-      change.value == handling.is_met(plan, journal.nests[change.move], plan.needs[at])
-    }
   }
 
   Rehearsal {

@@ -103,13 +103,18 @@ fn value_at<T: Equal + Copy>(timeline: Timeline<T>, move: Int) -> T {
   change.value
 }
 
+fn is_met_after(log: Log, move: Int) -> Bool {
+  lapse = log.lapses.last_where(lapse => lapse.broken.move <= move) else return true
+  lapse.restored is some(end) and end.move <= move
+}
+
 fn as_model_outcome(plan: Plan, outcome: Rehearsal) -> model.Outcome {
   journal = outcome.journal
   snapshots = List.filled_by(journal.moves.size + 1, at => model.Snapshot {
     time: journal.time_of(at),
     move: if at == 0 { "" } else { sentence(plan, journal.moves[at - 1]) },
     artworks: journal.custody.map(custody => names(plan, value_at(custody.enclosing, at))),
-    needs_met: journal.inspections.map(inspection => value_at(inspection.is_met, at)),
+    needs_met: journal.inspections.map(inspection => is_met_after(inspection.log, at)),
   })
 
   model.Outcome { snapshots, end_time: outcome.ending.now, waiting: names(plan, outcome.waiting) }

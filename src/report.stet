@@ -1,5 +1,6 @@
 // Puts a rehearsal into words.
 import unicode
+import ./lapses { Occasion }
 import ./minutes { Minutes, clock }
 import ./nest { Place }
 import ./plan { Plan, Source, Step }
@@ -72,29 +73,24 @@ fn breach_list(plan: Plan, journal: Journal) -> Text {
 }
 
 fn breach_table(plan: Plan, journal: Journal, inspection: Inspection) -> Text {
-  changes = inspection.is_met.changes
   var rows = List<List<Text>>()
-  for at, change in changes {
-    if change.value and at == 0 { continue }
-    time = journal.time_of(change.move)
-    cause = if change.move == 0 {
-      ""
+  for lapse in inspection.log.lapses {
+    if lapse.restored is some(end) {
+      rows.push(lapse_row(plan, journal, lapse.broken, "broken", ""))
+      rows.push(
+        lapse_row(plan, journal, end, "restored", ", {delay(end.time - lapse.broken.time)} later")
+      )
     } else {
-      " when {sentence(plan, journal.moves[change.move - 1])}"
+      rows.push(lapse_row(plan, journal, lapse.broken, "broken", ", and never restored"))
     }
-
-    news = if change.value {
-      "restored{cause}, {delay(time - journal.time_of(changes[at - 1].move))} later"
-    } else if at == changes.size - 1 {
-      "broken{cause}, and never restored"
-    } else {
-      "broken{cause}"
-    }
-
-    rows.push([clock(time), occasion(change.move), news])
   }
 
   unicode.format_table(rows, [:right])
+}
+
+fn lapse_row(plan: Plan, journal: Journal, at: Occasion, news: Str, remark: Str) -> List<Text> {
+  cause = if at.move == 0 { "" } else { " when {sentence(plan, journal.moves[at.move - 1])}" }
+  [clock(at.time), occasion(at.move), "{news}{cause}{remark}"]
 }
 
 fn delay(length: Minutes) -> Text {
