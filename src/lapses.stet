@@ -1,5 +1,6 @@
-// The stretches in which one need wasn't met.
+// The stretches in which one need wasn't met, and which of them are breaches.
 import ./minutes { Minutes }
+import ./plan { Allowance }
 
 // When a need was broken or restored. `move` counts from 1, and 0 is the start.
 pub data Occasion { move: Size, time: Minutes }
@@ -64,4 +65,54 @@ pub fn Log.record(edit self, occasion: Occasion, is_met: Bool) {
   was_broken = @lapses.last() is some(last) and last.restored is none
   if is_met and was_broken { @lapses[@lapses.size - 1].restored = occasion }
   if not is_met and not was_broken { @lapses.push(Lapse { broken: occasion, restored: none }) }
+}
+
+// A lapse that's never restored has no length, and adds nothing to a total.
+pub spec fn Lapse.length(self) -> Int {
+  if @restored is some(end) { end.time - @broken.time } else { 0 }
+}
+
+pub spec fn total_length(lapses: [Lapse]) -> Int { lapses.sum(lapse => lapse.length()) }
+
+// The rule of allowances.
+pub spec fn is_breach(lapses: [Lapse], at: Int, allowance: Allowance?) -> Bool {
+  require 0 <= at < lapses.size
+
+  limits = allowance else return true
+  (limits.at_a_time is some(limit) and lapses[at].length() > limit)
+    or (limits.in_all is some(limit) and total_length(lapses[..at + 1]) > limit)
+    or lapses[at].restored is none
+}
+
+// `total` is that of the need's lapses, up to and including this one.
+pub data Ruling { lapse: Lapse, total: Minutes, is_allowed: Bool }
+
+pub fn Log.judge(self, allowance: Allowance?) -> List<Ruling> {
+  claim result.size == @lapses.size
+  claim every at, ruling in result {
+    ruling.lapse == @lapses[at]
+      and ruling.total == total_length(@lapses[..at + 1])
+      and ruling.is_allowed == not is_breach(@lapses, at, allowance)
+  }
+
+  var rulings = List<Ruling>(), total = 0
+  for lapse in @lapses {
+    var is_allowed = false
+    if lapse.restored is some(end) {
+      length = end.time - lapse.broken.time
+      total += length
+      is_allowed = allowance is some(limits)
+        and is_within(length, limits.at_a_time)
+        and is_within(total, limits.in_all)
+    }
+
+    rulings.push(Ruling { lapse, total, is_allowed })
+  }
+
+  rulings
+}
+
+fn is_within(length: Minutes, limit: Minutes?) -> Bool {
+  most = limit else return true
+  length <= most
 }

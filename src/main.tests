@@ -228,3 +228,87 @@ test "one place is enough for a plan" with scenarios {
       == CommandResult { stdout: "0 moves, ending at 0:00: no breaches, nobody left waiting.\n" }
   })
 }
+
+test "each line's lapses are judged by its own allowance" with scenarios {
+  plan = """
+    condition climate
+    site store
+      provides climate
+      release bust
+      admit bust
+      release bust
+      admit bust
+      release bust
+      admit bust
+    artwork bust in store
+      needs climate except 15m at a time
+      needs climate except 1h at a time and 31m in all
+      needs climate except 1h 30m in all
+      leave store
+      wait 15m
+      enter store
+      leave store
+      wait 16m
+      enter store
+      leave store
+      wait 5m
+      enter store
+    """
+  stdout = """
+    Moves
+      0:00  move 1  bust leaves store
+      0:15  move 2  bust enters store
+      0:15  move 3  bust leaves store
+      0:31  move 4  bust enters store
+      0:31  move 5  bust leaves store
+      0:36  move 6  bust enters store
+
+    Custody of bust
+      0:00  start   in store
+      0:00  move 1  outside
+      0:15  move 2  in store
+      0:15  move 3  outside
+      0:31  move 4  in store
+      0:31  move 5  outside
+      0:36  move 6  in store
+
+    Broken conditions
+      bust needs climate except 15m at a time (line 11)
+        0:00  move 1  broken when bust leaves store
+        0:15  move 2  restored when bust enters store, 15m later (15m in all, allowed)
+        0:15  move 3  broken when bust leaves store
+        0:31  move 4  restored when bust enters store, 16m later (31m in all, too long)
+        0:31  move 5  broken when bust leaves store
+        0:36  move 6  restored when bust enters store, 5m later (36m in all, allowed)
+      bust needs climate except 1h at a time and 31m in all (line 12)
+        0:00  move 1  broken when bust leaves store
+        0:15  move 2  restored when bust enters store, 15m later (15m in all, allowed)
+        0:15  move 3  broken when bust leaves store
+        0:31  move 4  restored when bust enters store, 16m later (31m in all, allowed)
+        0:31  move 5  broken when bust leaves store
+        0:36  move 6  restored when bust enters store, 5m later (36m in all, too long)
+
+    Allowed lapses
+      bust needs climate except 1h 30m in all (line 13)
+        0:00  move 1  broken when bust leaves store
+        0:15  move 2  restored when bust enters store, 15m later (15m in all, allowed)
+        0:15  move 3  broken when bust leaves store
+        0:31  move 4  restored when bust enters store, 16m later (31m in all, allowed)
+        0:31  move 5  broken when bust leaves store
+        0:36  move 6  restored when bust enters store, 5m later (36m in all, allowed)
+
+    6 moves, ending at 0:36: 2 breaches, nobody left waiting.
+
+    """
+  with_tool(() => {
+    expect run_command("", input: plan) == CommandResult { exit_code: 1, stdout }
+  })
+}
+
+test "an allowance that doesn't say what it limits is refused" with scenarios {
+  plan = "condition climate\nsite store\n  provides climate\nartwork bust in store\n  needs climate except 15m\n"
+  forms = "`except TIME at a time`, `except TIME in all` or `except TIME at a time and TIME in all`"
+  with_tool(() => {
+    expect run_command("", input: plan) == refusal("line 5: expected {forms}")
+  })
+}

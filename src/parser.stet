@@ -4,7 +4,7 @@ import unicode
 import ./capitals
 import ./minutes { Minutes }
 import ./nest { Place }
-import ./plan { Action, Cue, Demand, Kind, Need, Partner, Plan, Source, Step }
+import ./plan { Action, Allowance, Cue, Demand, Kind, Need, Partner, Plan, Source, Step }
 
 // A mistake in the plan as a whole has no line.
 pub data Mistake { line: Int?, message: Text }
@@ -180,10 +180,7 @@ fn Parser.read_line(edit self, words: [Str], source: Source) {
     match verb {
       "condition" => @check_spelling(one_word(rest, "`condition NAME`"), source.line)
       "provides" | "blocks" => @read_effect(verb, rest)
-      "needs" | "avoids" => {
-        demand = @read_demand(verb, rest)
-        if @current() is some(place) { @plan.add_need(Need { place, demand, source }) }
-      }
+      "needs" | "avoids" => @read_need(verb, rest, source)
       else => {
         action = @read_action(verb, rest)
         if @current() is some(place) { @plan.add_step(place, Step { action, source }) }
@@ -252,6 +249,41 @@ fn Parser.read_effect(edit self, verb: Str, words: [Str]) {
   }
 
   if verb == "provides" { @plan.provide(place, condition) } else { @plan.block(place, condition) }
+}
+
+fn Parser.read_need(edit self, verb: Str, words: [Str], source: Source) {
+  // The first word is a name, which may itself be `except`.
+  end = match words {
+    [_, "except", ..] => 1
+    [_, "within", _, _, "except", ..] => 4
+    else => words.size
+  }
+
+  demand = @read_demand(verb, words[..end])
+  allowance = if end < words.size { read_allowance(words[end + 1..]) } else { none }
+  if @current() is some(place) { @plan.add_need(Need { place, demand, allowance, source }) }
+}
+
+fn read_allowance(words: [Str]) -> Allowance {
+  usage = expected(
+    "`except TIME at a time`, `except TIME in all` or `except TIME at a time and TIME in all`"
+  )
+  (length, rest) = cut_time(words) else fail usage
+  match rest {
+    ["at", "a", "time"] => Allowance { at_a_time: length }
+    ["in", "all"] => Allowance { in_all: length }
+    ["at", "a", "time", "and", ..] => {
+      (total, ["in", "all"]) = cut_time(rest[4..]) else fail usage
+      Allowance { at_a_time: length, in_all: total }
+    }
+    else => fail usage
+  }
+}
+
+// Reads the time that comes before `at` or `in`, and returns the words after it too.
+fn cut_time(words: [Str]) -> (Minutes, [Str])? {
+  end = try words.find_where(word => word is "at" | "in")
+  (try minutes.parse(words[..end]), words[end..])
 }
 
 fn Parser.read_demand(self, verb: Str, words: [Str]) -> Demand {

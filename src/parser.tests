@@ -172,6 +172,53 @@ test "a faulty distance is refused" {
   expect mistakes_in("artwork a\nneeds a within 1 wall") == ["2: `a` can't name itself here"]
 }
 
+test "any need may end in an allowance, whose times are written as for a wait" {
+  need = each("needs dry", "avoids dry", "needs p within 1 wall")
+  (ending, allowance) = each(
+    ("except 15m at a time", Allowance { at_a_time: 15 }),
+    ("except 1h 30m in all", Allowance { in_all: 90 }),
+    ("except 0m at a time and 0m in all", Allowance { at_a_time: 0, in_all: 0 }),
+    ("except 1d 1h1m at a time and 1h 30m in all", Allowance { at_a_time: 1501, in_all: 90 }),
+  )
+  needs = parse("condition dry\nperson p\nartwork a\n{need}\n{need} {ending}").needs
+  expect needs[0].demand == needs[1].demand
+  expect needs[0].allowance is none and needs[1].allowance == allowance
+}
+
+test "any other form of allowance is refused" {
+  need = each("needs dry", "avoids dry", "needs p within 1 wall")
+  ending = each(
+    "",
+    "15m",
+    "at a time",
+    "15 at a time",
+    "-1m in all",
+    "15m at a",
+    "15m at a time and",
+    "15m at a time and 1h",
+    "15m at a time and in all",
+    "15m at a time 1h in all",
+    "15m at a time and 1h at a time",
+    "15m at a time and except 1h in all",
+    "15m at a time and 1h in all told",
+    "1h in all and 15m at a time",
+    "1h in all except 15m at a time",
+    "9223372036854775808m in all",
+  )
+  expect mistakes_in("condition dry\nperson p\nartwork a\n{need} except {ending}") == [
+    "4: expected `except TIME at a time`, `except TIME in all` or `except TIME at a time and TIME in all`",
+  ]
+}
+
+test "the words of an allowance can still be names" {
+  name = each("except", "within", "at", "a", "time", "and", "all")
+  ending = each("", "except 5m in all")
+  lines = "needs {name} {ending}\navoids {name} {ending}\nneeds {name} within 2 walls {ending}"
+  needs = parse("condition {name}\nperson {name}\nartwork bust\n{lines}").needs
+  expect needs.map(need => need.demand) == [:present(name), :absent(name), :near(0, 2)]
+  expect needs.all(need => (need.allowance is none) == ending.is_empty())
+}
+
 test "case matters in names" {
   expect parse("crate a\ncrate A\nenter a").parties.map(party => party.name) == ["a", "A"]
   expect mistakes_in("crate a\ncrate b in A") == ["2: nothing named `A` is declared"]
@@ -241,6 +288,13 @@ const faulty_lines: List<Text> = [
   "needs t0 within 2 walls t1",
   "avoids cool damp",
   "avoids t0 within 2 walls",
+  "needs cool except",
+  "needs cool except 5m",
+  "needs cool but 5m at a time",
+  "avoids cool except 5m in all t0",
+  "needs t0 within 2 except 5m in all",
+  "avoids t0 within 2 walls except 5m in all",
+  "provides cool except 5m in all",
   "provides cool damp",
   "blocks",
   "condition a b",

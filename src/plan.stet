@@ -38,8 +38,11 @@ pub data Party {
 
 pub type Demand = present(Text) | absent(Text) | near(companion: Place, walls: Int)
 
+// How long a need may go unmet. Its line gives one of these limits, or both.
+pub data Allowance { at_a_time: Minutes? = none, in_all: Minutes? = none }
+
 // A handling condition, which applies for the whole journey.
-pub data Need { place: Place, demand: Demand, source: Source }
+pub data Need { place: Place, demand: Demand, allowance: Allowance?, source: Source }
 
 pub type Plan {
   pub readonly parties: List<Party> = [],

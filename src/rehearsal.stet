@@ -1,7 +1,7 @@
 // Runs all the scripts of a plan together, and records what happens.
 import ./handling
 import ./history { History }
-import ./lapses { Log, Occasion }
+import ./lapses { Log, Occasion, Ruling, is_breach }
 import ./minutes { Minutes }
 import ./nest { Nest, Place }
 import ./plan { Action, Need, Partner, Plan }
@@ -69,7 +69,14 @@ fn Inspection.new(plan: Plan, need: Need) -> Inspection {
   Inspection { need, log }
 }
 
-pub fn Inspection.breach_count(self) -> Size { @log.lapses.size }
+pub fn Inspection.rulings(self) -> List<Ruling> { @log.judge(@need.allowance) }
+
+pub fn Inspection.breach_count(self) -> Size {
+  claim result
+    == range_list(0, @log.lapses.size).count(at => is_breach(@log.lapses, at, @need.allowance))
+
+  @rulings().count(ruling => not ruling.is_allowed)
+}
 
 // Every need was checked at the start and after every move.
 spec fn Journal.has_inspected_all(self, plan: Plan) -> Bool {
@@ -186,10 +193,20 @@ pub fn rehearse(plan: Plan) -> Rehearsal {
   claim result.journal.has_inspected_all(plan)
   claim result.journal.artworks() == plan.artworks()
 
-  // A plan never gets the all clear if a need was unmet, however briefly.
+  // A plan gets the all clear exactly when everyone finishes and no lapse is a breach.
+  claim result.went_well()
+    == (result.waiting.is_empty() and every inspection in result.journal.inspections {
+      every at in 0..inspection.log.lapses.size {
+        not is_breach(inspection.log.lapses, at, inspection.need.allowance)
+      }
+    })
+
+  // It never gets it if a need with no allowance was unmet, however briefly.
   claim if result.went_well() {
     every nest in result.journal.nests {
-      every need in plan.needs { handling.is_met(plan, nest, need) }
+      every need in plan.needs {
+        need.allowance is not none or handling.is_met(plan, nest, need)
+      }
     }
   }
 

@@ -1,9 +1,9 @@
 // Puts a rehearsal into words.
 import unicode
-import ./lapses { Occasion }
+import ./lapses { Occasion, Ruling }
 import ./minutes { Minutes, clock }
 import ./nest { Place }
-import ./plan { Plan, Source, Step }
+import ./plan { Need, Plan, Source, Step }
 import ./rehearsal { Custody, Inspection, Journal, Rehearsal }
 import ./stage { Move, Stage, requested_move }
 
@@ -17,7 +17,9 @@ pub fn describe(plan: Plan, outcome: Rehearsal) -> Text {
     )
   }
 
-  text += section("Broken conditions", breach_list(plan, journal))
+  (broken, allowed) = lapse_lists(plan, journal)
+  text += section("Broken conditions", broken)
+  text += section("Allowed lapses", allowed)
   text += section("Left waiting", waiting_list(plan, outcome))
   text + summary(outcome)
 }
@@ -60,32 +62,40 @@ fn custody_table(plan: Plan, journal: Journal, custody: Custody) -> Text {
   unicode.format_table(rows, [:right])
 }
 
-fn breach_list(plan: Plan, journal: Journal) -> Text {
-  var text = ""
+// Returns the needs that have any breach, and then those whose lapses are all allowed.
+fn lapse_lists(plan: Plan, journal: Journal) -> (Text, Text) {
+  var broken = "", allowed = ""
   for inspection in journal.inspections {
-    if inspection.breach_count() == 0 { continue }
+    if inspection.log.lapses.is_empty() { continue }
     need = inspection.need
+    edit text = if inspection.breach_count() > 0 { broken } else { allowed }
     text.add("{plan.name(need.place)} {need.source.text} (line {need.source.line})\n")
-    text.add(indented(breach_table(plan, journal, inspection)))
+    text.add(indented(lapse_table(plan, journal, inspection)))
   }
 
-  text
+  (broken, allowed)
 }
 
-fn breach_table(plan: Plan, journal: Journal, inspection: Inspection) -> Text {
+fn lapse_table(plan: Plan, journal: Journal, inspection: Inspection) -> Text {
   var rows = List<List<Text>>()
-  for lapse in inspection.log.lapses {
-    if lapse.restored is some(end) {
-      rows.push(lapse_row(plan, journal, lapse.broken, "broken", ""))
-      rows.push(
-        lapse_row(plan, journal, end, "restored", ", {delay(end.time - lapse.broken.time)} later")
-      )
+  for ruling in inspection.rulings() {
+    start = ruling.lapse.broken
+    if ruling.lapse.restored is some(end) {
+      remark = ", {delay(end.time - start.time)} later{tally(inspection.need, ruling)}"
+      rows.push(lapse_row(plan, journal, start, "broken", ""))
+      rows.push(lapse_row(plan, journal, end, "restored", remark))
     } else {
-      rows.push(lapse_row(plan, journal, lapse.broken, "broken", ", and never restored"))
+      rows.push(lapse_row(plan, journal, start, "broken", ", and never restored"))
     }
   }
 
   unicode.format_table(rows, [:right])
+}
+
+fn tally(need: Need, ruling: Ruling) -> Text {
+  if need.allowance is none { return "" }
+  verdict = if ruling.is_allowed { "allowed" } else { "too long" }
+  " ({delay(ruling.total)} in all, {verdict})"
 }
 
 fn lapse_row(plan: Plan, journal: Journal, at: Occasion, news: Str, remark: Str) -> List<Text> {
