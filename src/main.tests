@@ -117,7 +117,7 @@ test "the examples print their reports" with scenarios {
 test "the command prints the model's report, and exits with its verdict" (seed: Int)
     with scenarios {
   world = model.random_world(seed)
-  exit_code = if world.run().went_well() { 0 } else { 1 }
+  exit_code = if world.goes_well() { 0 } else { 1 }
   with_tool(() => {
     expect run_command("", input: world.plan_text())
       == CommandResult { exit_code, stdout: world.report() }

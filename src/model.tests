@@ -80,7 +80,7 @@ fn World.snapshot(self, time: Int, move: Str) -> Snapshot {
   var needs_met = List<Bool>()
   for thing in @things {
     for line in thing.traits {
-      match line.words().list() {
+      match line.cut_text(" except ").0.words().list() {
         ["needs", condition] => needs_met.push(@has(thing, condition))
         ["avoids", condition] => needs_met.push(not @has(thing, condition))
         ["needs", name, _, walls, _] =>
@@ -180,11 +180,14 @@ pub fn World.report(self) -> Text {
     lines += section("Custody of {thing.name}", timetable(snapshots, custody(snapshots, artwork)))
   }
 
-  var broken = List<Text>(), breach_count = 0
+  var broken = List<Text>(), allowed = List<Text>(), breach_count = 0
   for need, title in @need_titles() {
-    news = breaches(snapshots, need)
-    breach_count += news.count(((_, text)) => text.starts_with("broken"))
-    if not news.is_empty() { broken += [title] + indent(timetable(snapshots, news)) }
+    news = lapses(snapshots, need, title)
+    if news.is_empty() { continue }
+    breaches = news.count(((_, text)) => is_about_a_breach(text))
+    breach_count += breaches
+    entry = [title] + indent(timetable(snapshots, news))
+    if breaches > 0 { broken += entry } else { allowed += entry }
   }
 
   var stuck = List<Text>()
@@ -193,7 +196,8 @@ pub fn World.report(self) -> Text {
     stuck.push("  {@reason(ending, thing)}")
   }
 
-  lines += section("Broken conditions", broken) + section("Left waiting", stuck)
+  lines += section("Broken conditions", broken) + section("Allowed lapses", allowed)
+  lines += section("Left waiting", stuck)
   made = if moves.size == 1 { "1 move" } else { "{moves.size} moves" }
   harm = match breach_count {
     0 => "no breaches"
@@ -257,17 +261,33 @@ fn World.need_titles(self) -> List<Text> {
   titles
 }
 
-fn breaches(snapshots: [Snapshot], need: Int) -> List<(Int, Text)> {
-  var entries = List<(Int, Text)>()
+fn is_about_a_breach(news: Str) -> Bool {
+  news.ends_with("never restored") or news.ends_with("later") or news.ends_with("too long)")
+}
+
+// Whether a length is over the limit that comes just before these words, if the title has them.
+fn is_over(length: Int, title: Str, words: Str) -> Bool {
+  (before, some(_)) = title.cut_text(" {words}") else return false
+  length > number(before.cut_last(' ').1 else panic("a title has spaces"))
+}
+
+fn lapses(snapshots: [Snapshot], need: Int, title: Str) -> List<(Int, Text)> {
+  var entries = List<(Int, Text)>(), total = 0
   for at, snapshot in snapshots {
     if snapshot.needs_met[need] or (at > 0 and not snapshots[at - 1].needs_met[need]) { continue }
     broken = if at == 0 { "broken" } else { "broken when {snapshot.move}" }
     if snapshots[at..].find_where(later => later.needs_met[need]) is some(gap) {
       mended = snapshots[at + gap]
       entries.push((at, broken))
-      entries.push(
-        (at + gap, "restored when {mended.move}, {delay(mended.time - snapshot.time)} later")
-      )
+      length = mended.time - snapshot.time
+      total += length
+      var restored = "restored when {mended.move}, {delay(length)} later"
+      if title.contains(" except ") {
+        is_long = is_over(length, title, "at a time") or is_over(total, title, "in all")
+        restored += " ({delay(total)} in all, {if is_long { "too long" } else { "allowed" }})"
+      }
+
+      entries.push((at + gap, restored))
     } else {
       entries.push((at, "{broken}, and never restored"))
     }
@@ -302,8 +322,14 @@ fn World.reason(self, ending: World, thing: Thing) -> Text {
 
 fn Thing.position(self) -> Text { "{@name} is {inside(@floor().reversed())}" }
 
-pub fn Outcome.went_well(self) -> Bool {
-  @waiting.is_empty() and @snapshots.all(snapshot => not snapshot.needs_met.has(false))
+pub fn World.goes_well(self) -> Bool {
+  outcome = @run()
+  for need, title in @need_titles() {
+    news = lapses(outcome.snapshots, need, title)
+    if news.any(((_, text)) => is_about_a_breach(text)) { return false }
+  }
+
+  outcome.waiting.is_empty()
 }
 
 // Random scripts would seldom agree, so these follow a journey that's possible. Waits, open
@@ -349,8 +375,7 @@ pub fn random_world(seed: Int) -> World {
     partner = if rng.chance(0.2) { "anyone" } else { "t{a}" }
     world.things[b].script.push("{consent_to(verb)} {partner}")
     if rng.chance(0.3) {
-      // Short waits make ties, and long ones take the report's times into hours and days.
-      length = rng.below(if rng.chance(0.1) { 1600 } else { 4 })
+      length = random_length(edit rng)
       world.things[rng.below(count)].script.push("wait {length}m")
     }
 
@@ -361,5 +386,27 @@ pub fn random_world(seed: Int) -> World {
   }
 
   if rng.chance(0.3) { _ = world.things[rng.below(count)].script.pop() }
+  if rng.chance(0.6) { world.add_allowances(edit rng) }
   world
+}
+
+// Short lengths make ties, and long ones take the report's times into hours and days.
+fn random_length(edit rng: random.Rng) -> Int {
+  rng.below(if rng.chance(0.1) { 1600 } else { 4 })
+}
+
+fn World.add_allowances(edit self, edit rng: random.Rng) {
+  for edit thing in @things {
+    for edit line in thing.traits {
+      if not line.starts_with("needs") and not line.starts_with("avoids") { continue }
+      each_time = "{random_length(edit rng)}m at a time"
+      in_all = "{random_length(edit rng)}m in all"
+      match rng.below(4) {
+        0 => line += " except {each_time}"
+        1 => line += " except {in_all}"
+        2 => line += " except {each_time} and {in_all}"
+        else => {}
+      }
+    }
+  }
 }

@@ -126,7 +126,7 @@ test "a rehearsal agrees with the model after every move" (seed: Int) {
   outcome = rehearse(plan)
   expected = world.run()
   expect as_model_outcome(plan, outcome) == expected
-  expect outcome.went_well() == expected.went_well()
+  expect outcome.went_well() == world.goes_well()
 }
 
 test "the random plans include long journeys that finish, and ones that get stuck" {

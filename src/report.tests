@@ -160,6 +160,10 @@ test "the first random plans agree too, and between them say all that a report c
     "m later",
     ", 1d ",
     "never restored",
+    "Allowed lapses",
+    "(a moment in all, allowed)",
+    "m in all, allowed)",
+    "m in all, too long)",
     "out of reach",
     "nothing more to do",
     " is at `",
