@@ -312,3 +312,10 @@ test "an allowance that doesn't say what it limits is refused" with scenarios {
     expect run_command("", input: plan) == refusal("line 5: expected {forms}")
   })
 }
+
+test "a place can't both hold and block a condition" with scenarios {
+  plan = "condition climate\ncrate case\n  holds climate for 8h\n  blocks climate\n"
+  with_tool(() => {
+    expect run_command("", input: plan) == refusal("line 4: `case` already holds `climate`")
+  })
+}

@@ -4,7 +4,7 @@ import unicode
 import ./capitals
 import ./minutes { Minutes }
 import ./nest { Place }
-import ./plan { Action, Allowance, Cue, Demand, Kind, Need, Partner, Plan, Source, Step }
+import ./plan { Action, Allowance, Cue, Demand, Hold, Kind, Need, Partner, Plan, Source, Step }
 
 // A mistake in the plan as a whole has no line.
 pub data Mistake { line: Int?, message: Text }
@@ -26,7 +26,8 @@ type Parser {
   spellings: Map<Text, List<Text>>,
   plan: Plan = Plan.new(),
   owner: Owner = :nobody,
-  total_wait: Minutes = 0,  // The clock can't pass this, so it can't overflow either.
+  // Of the waits and the holds. No time can pass this, so none can overflow either.
+  total_time: Minutes = 0,
 }
 
 const reserved_words: List<Text> = ["anyone", "in", "not", "outside"]
@@ -180,6 +181,7 @@ fn Parser.read_line(edit self, words: [Str], source: Source) {
     match verb {
       "condition" => @check_spelling(one_word(rest, "`condition NAME`"), source.line)
       "provides" | "blocks" => @read_effect(verb, rest)
+      "holds" => @read_hold(rest)
       "needs" | "avoids" => @read_need(verb, rest, source)
       else => {
         action = @read_action(verb, rest)
@@ -243,12 +245,34 @@ fn Parser.check_spelling(self, name: Str, line: Int) {
 fn Parser.read_effect(edit self, verb: Str, words: [Str]) {
   condition = @condition(one_word(words, "`{verb} CONDITION`"))
   place = @current() else return
+  @check_only_effect(place, condition)
+  if verb == "provides" { @plan.provide(place, condition) } else { @plan.block(place, condition) }
+}
+
+fn Parser.read_hold(edit self, words: [Str]) {
+  usage = expected("`holds CONDITION for TIME`, as in `holds climate for 8h`")
+  [name, "for", ..] = words else fail usage
+  length = minutes.parse(words[2..]) else fail usage
+  if length == 0 {
+    fail BadLine { message: "a hold has to last at least a minute" }
+  }
+
+  condition = @condition(name)
+  owner = @current()
+  if owner is some(place) { @check_only_effect(place, condition) }
+  @count_time(length, "waits and holds")
+  if owner is some(place) { @plan.add_hold(Hold { place, condition, length }) }
+}
+
+fn Parser.check_only_effect(self, place: Place, condition: Str) {
   party = @plan.parties[place]
   if party.provides.has(condition) or party.blocks.has(condition) {
     fail BadLine { message: "`{party.name}` already provides or blocks `{condition}`" }
   }
 
-  if verb == "provides" { @plan.provide(place, condition) } else { @plan.block(place, condition) }
+  if @plan.find_hold(place, condition) is not none {
+    fail BadLine { message: "`{party.name}` already holds `{condition}`" }
+  }
 }
 
 fn Parser.read_need(edit self, verb: Str, words: [Str], source: Source) {
@@ -319,9 +343,13 @@ fn Parser.read_action(edit self, verb: Str, words: [Str]) -> Action {
 fn Parser.read_wait(edit self, words: [Str]) -> Minutes {
   length = minutes.parse(words)
     else fail expected("`wait until …`, or a time that the clock can count, as in `wait 1d 2h 30m`")
-  @total_wait = @total_wait.checked_add(length)
-    else fail BadLine { message: "the waits add up to more than the clock can count" }
+  @count_time(length, if @plan.holds.is_empty() { "waits" } else { "waits and holds" })
   length
+}
+
+fn Parser.count_time(edit self, length: Minutes, counted: Str) {
+  @total_time = @total_time.checked_add(length)
+    else fail BadLine { message: "the {counted} add up to more than the clock can count" }
 }
 
 fn Parser.read_cue(self, words: [Str]) -> Cue {

@@ -121,10 +121,12 @@ test "a place can't be its own partner" {
 }
 
 test "a place has one line at most for each condition" {
-  first = each("provides", "blocks")
-  second = each("provides", "blocks")
-  expect mistakes_in("condition damp\ncrate a\n{first} damp\n{second} damp")
+  first = each("provides damp", "blocks damp")
+  second = each("provides damp", "blocks damp", "holds damp for 1h")
+  expect mistakes_in("condition damp\ncrate a\n{first}\n{second}")
     == ["4: `a` already provides or blocks `damp`"]
+  expect mistakes_in("condition damp\ncrate a\nholds damp for 2h\n{second}")
+    == ["4: `a` already holds `damp`"]
 }
 
 test "every mistake is reported, and one doesn't cause others" {
@@ -219,6 +221,67 @@ test "the words of an allowance can still be names" {
   expect needs.all(need => (need.allowance is none) == ending.is_empty())
 }
 
+test "a hold isn't a step, and its words can still be names" {
+  plan = parse("""
+    condition for
+    condition holds
+    site for
+      holds for for 1d
+    crate holds in for
+      holds holds for 1m
+      leave for
+      holds for for 1h 30m
+    """)
+  expect actions(plan.parties[1]) == [:leave(0)]
+  expect plan.holds.map(hold => (hold.place, hold.condition, hold.length))
+    == [(0, "for", 1440), (1, "holds", 1), (1, "for", 90)]
+  expect plan.find_hold(1, "for") == 2 and plan.find_hold(0, "holds") is none
+}
+
+test "any other form of hold is refused" {
+  ending = each(
+    "",
+    "dry",
+    "dry for",
+    "dry 8h",
+    "for 8h",
+    "dry for 8",
+    "dry for -1h",
+    "dry dry for 8h",
+    "dry for 8h except 1m in all",
+    "dry for 9223372036854775808m",
+  )
+  expect mistakes_in("condition dry\ncrate a\nholds {ending}")
+    == ["3: expected `holds CONDITION for TIME`, as in `holds climate for 8h`"]
+}
+
+test "a hold needs a place, a declared condition and some time" {
+  expect mistakes_in("condition dry\nholds dry for 1h")
+    == ["2: this line needs a declaration above it, such as `crate NAME`"]
+  expect mistakes_in("crate a\nholds dry for 1h") == ["2: no line says `condition dry`"]
+  expect mistakes_in("condition dry\ncrate a\nholds dry for {each("0m", "0d 0h")}")
+    == ["3: a hold has to last at least a minute"]
+}
+
+test "holds count toward the limit on waits, and allowances don't" {
+  most = "9223372036854775807m"
+  (first, second) = each(
+    ("wait {most}", "holds dry for 1m"),
+    ("holds dry for {most}", "wait 1m"),
+    ("holds dry for {most}", "holds cool for 1m"),
+  )
+  top = "condition dry\ncondition cool\ncrate a\n{first}"
+  expect mistakes_in("{top}\n{second}")
+    == ["5: the waits and holds add up to more than the clock can count"]
+  expect mistakes_in("{top}\nneeds dry except {most} at a time and {most} in all") == []
+}
+
+test "a hold that's refused doesn't count toward that limit" {
+  expect mistakes_in(
+    "condition dry\ncrate a\nblocks dry\nholds dry for 9223372036854775807m\nwait 1m"
+  ) == ["4: `a` already provides or blocks `dry`"]
+}
+
 test "case matters in names" {
   expect parse("crate a\ncrate A\nenter a").parties.map(party => party.name) == ["a", "A"]
   expect mistakes_in("crate a\ncrate b in A") == ["2: nothing named `A` is declared"]
@@ -297,6 +360,9 @@ const faulty_lines: List<Text> = [
   "provides cool except 5m in all",
   "provides cool damp",
   "blocks",
+  "holds cool",
+  "holds cool for 0m",
+  "holds t0 for 5m",
   "condition a b",
   "condition a\u{7}",
 ]

@@ -32,9 +32,13 @@ pub data Party {
   name: Text,
   kind: Kind,
   script: List<Step> = [],
-  provides: List<Text> = [],  // These two are about what's inside it.
+  provides: List<Text> = [],  // These three are about what's inside it.
   blocks: List<Text> = [],
+  holds: List<Size> = [],  // Positions in the plan's list of holds.
 }
+
+// A place's reserve of a condition lasts `length` when it's full.
+pub data Hold { place: Place, condition: Text, length: Minutes }
 
 pub type Demand = present(Text) | absent(Text) | near(companion: Place, walls: Int)
 
@@ -48,9 +52,19 @@ pub type Plan {
   pub readonly parties: List<Party> = [],
   pub readonly start: Nest = Nest.new(),
   pub readonly needs: List<Need> = [],
+  pub readonly holds: List<Hold> = [],
 }
   // The parties and the starting nest are the same places.
   claim @parties.size == @start.holders.size
+
+  // Each party lists its own holds, and no others.
+  claim every place, party in @parties {
+    every at in party.holds { at < @holds.size and @holds[at].place == place }
+  }
+
+  claim every at, hold in @holds {
+    hold.place < @parties.size and @parties[hold.place].holds.has(at)
+  }
 
 pub fn Plan.new() -> Plan { Plan {} }
 
@@ -72,6 +86,16 @@ pub fn Plan.provide(edit self, place: Place, condition: Str) {
 
 pub fn Plan.block(edit self, place: Place, condition: Str) {
   @parties[place].blocks.push(condition)
+}
+
+pub fn Plan.add_hold(edit self, take hold: Hold) {
+  @parties[hold.place].holds.push(@holds.size)
+  @holds.push(hold)
+}
+
+// Returns the position of a place's hold of a condition, if it has one.
+pub fn Plan.find_hold(self, place: Place, condition: Str) -> Size? {
+  @parties[place].holds.first_where(at => @holds[at].condition == condition)
 }
 
 pub fn Plan.add_need(edit self, take need: Need) { @needs.push(need) }
