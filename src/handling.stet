@@ -1,35 +1,7 @@
 // Decides whether a handling condition is met, as things stand.
 import ./nest { Nest, Place }
 import ./plan { Demand, Need, Plan }
-
-// A condition reaches a place if something around it provides it, and nothing in between blocks it.
-pub spec fn reaches(plan: Plan, around: [Int], condition: Str) -> Bool {
-  any source in 0..around.size {
-    provides(plan, around[source], condition)
-      and every between in 0..source { not blocks(plan, around[between], condition) }
-  }
-}
-
-spec fn provides(plan: Plan, place: Int, condition: Str) -> Bool {
-  plan.parties.get(place) is some(party) and party.provides.has(condition)
-}
-
-spec fn blocks(plan: Plan, place: Int, condition: Str) -> Bool {
-  plan.parties.get(place) is some(party) and party.blocks.has(condition)
-}
-
-fn inherits(plan: Plan, nest: Nest, place: Place, condition: Str) -> Bool {
-  claim result == reaches(plan, nest.around(place), condition)
-
-  enclosing = nest.enclosing(place)
-  for outer in enclosing {
-    party = plan.parties[outer]
-    if party.provides.has(condition) { return true }
-    if party.blocks.has(condition) { return false }
-  }
-
-  false
-}
+import ./reserves { reaches, supplier }
 
 // Two places are close if they're under one roof, and few enough other places enclose one of them
 // but not the other. Being outside doesn't count as a roof, since it may be anywhere in the world.
@@ -57,8 +29,8 @@ pub spec fn is_met(plan: Plan, nest: Nest, need: Need) -> Bool {
   opaque
 
   match need.demand {
-    :present(condition) => reaches(plan, nest.around(need.place), condition)
-    :absent(condition) => not reaches(plan, nest.around(need.place), condition)
+    :present(condition) => reaches(plan, nest.around(need.place), [], 0, condition)
+    :absent(condition) => not reaches(plan, nest.around(need.place), [], 0, condition)
     :near(companion, walls) => is_close(nest, need.place, companion, walls)
   }
 }
@@ -67,8 +39,8 @@ pub fn check(plan: Plan, nest: Nest, need: Need) -> Bool {
   claim result == is_met(plan, nest, need)
 
   match need.demand {
-    :present(condition) => inherits(plan, nest, need.place, condition)
-    :absent(condition) => not inherits(plan, nest, need.place, condition)
+    :present(condition) => supplier(plan, nest, need.place, condition) == :provider
+    :absent(condition) => supplier(plan, nest, need.place, condition) != :provider
     :near(companion, walls) => is_within(nest, need.place, companion, walls)
   }
 }
