@@ -1,7 +1,8 @@
 // Decides whether a handling condition is met, as things stand.
+import ./minutes { Minutes }
 import ./nest { Nest, Place }
 import ./plan { Demand, Need, Plan }
-import ./reserves { reaches, supplier }
+import ./reserves { Reserve, are_forecast, reaches, supplier }
 
 // Two places are close if they're under one roof, and few enough other places enclose one of them
 // but not the other. Being outside doesn't count as a roof, since it may be anywhere in the world.
@@ -25,22 +26,49 @@ fn is_within(nest: Nest, a: Place, b: Place, walls: Int) -> Bool {
   is_under_one_roof and only_a + only_b <= walls
 }
 
-pub spec fn is_met(plan: Plan, nest: Nest, need: Need) -> Bool {
+pub spec fn is_met(plan: Plan, nest: Nest, reserves: [Reserve], time: Minutes, need: Need) -> Bool {
   opaque
 
   match need.demand {
-    :present(condition) => reaches(plan, nest.around(need.place), [], 0, condition)
-    :absent(condition) => not reaches(plan, nest.around(need.place), [], 0, condition)
+    :present(condition) => reaches(plan, nest.around(need.place), reserves, time, condition)
+    :absent(condition) => not reaches(plan, nest.around(need.place), reserves, time, condition)
     :near(companion, walls) => is_close(nest, need.place, companion, walls)
   }
 }
 
-pub fn check(plan: Plan, nest: Nest, need: Need) -> Bool {
-  claim result == is_met(plan, nest, need)
+pub data RunOut { place: Place, time: Minutes }
 
-  match need.demand {
-    :present(condition) => supplier(plan, nest, need.place, condition) == :provider
-    :absent(condition) => supplier(plan, nest, need.place, condition) != :provider
-    :near(companion, walls) => is_within(nest, need.place, companion, walls)
+// Whether a need is met now. If nothing moves, that changes just when a reserve runs out.
+pub data Outlook { is_met: Bool, until: RunOut? = none }
+
+pub fn check(plan: Plan, nest: Nest, reserves: [Reserve], now: Minutes, need: Need) -> Outlook {
+  proved require are_forecast(plan, nest, reserves, now)
+  claim if result.until is some(end) { end.time > now }
+  claim every time: Minutes {
+    if time >= now {
+      has_changed = result.until is some(end) and end.time <= time
+      is_met(plan, nest, reserves, time, need) == (result.is_met != has_changed)
+    }
+  }
+
+  (condition, is_wanted) = match need.demand {
+    :present(condition) => (condition[..], true)
+    :absent(condition) => (condition[..], false)
+    :near(companion, walls) => return Outlook {
+      is_met: is_within(nest, need.place, companion, walls),
+    }
+  }
+
+  match supplier(plan, nest, need.place, condition) {
+    :provider => Outlook { is_met: is_wanted }
+    :nothing => Outlook { is_met: not is_wanted }
+    :reserve(at) => match reserves[at].runs_out {
+      none => Outlook { is_met: is_wanted }
+      some(time) if time <= now => Outlook { is_met: not is_wanted }
+      some(time) => Outlook {
+        is_met: is_wanted,
+        until: RunOut { place: plan.holds[at].place, time },
+      }
+    }
   }
 }

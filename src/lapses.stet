@@ -1,17 +1,22 @@
 // The stretches in which one need wasn't met, and which of them are breaches.
 import ./minutes { Minutes }
+import ./nest { Place }
 import ./plan { Allowance }
 
-// When a need was broken or restored. `move` counts from 1, and 0 is the start.
-pub data Occasion { move: Size, time: Minutes }
+// When a need was broken or restored.
+pub data Occasion {
+  move: Size,  // How many moves had been made.
+  time: Minutes,
+  emptied: Place? = none,  // Whose reserve ran out, unless the cause was that move, or the start.
+}
 
 // Moves take no time, so it takes both a count of moves and a time to say when something was.
 pub spec fn Occasion.has_come(self, move: Int, time: Int) -> Bool {
-  @move < move or (@move == move and @time <= time)
+  @move <= move and @time <= time
 }
 
 pub spec fn Occasion.is_before(self, other: Occasion) -> Bool {
-  not other.has_come(@move, @time) and @time <= other.time
+  @has_come(other.move, other.time) and not other.has_come(@move, @time)
 }
 
 pub data Lapse { broken: Occasion, restored: Occasion? }
@@ -65,6 +70,22 @@ pub fn Log.record(edit self, occasion: Occasion, is_met: Bool) {
   was_broken = @lapses.last() is some(last) and last.restored is none
   if is_met and was_broken { @lapses[@lapses.size - 1].restored = occasion }
   if not is_met and not was_broken { @lapses.push(Lapse { broken: occasion, restored: none }) }
+}
+
+// Takes back whatever was recorded for a later time than this.
+pub fn Log.forget_after(edit self, now: Minutes) {
+  claim every move: Int, time: Int {
+    if time <= now { @says_met(move, time) == (old self).says_met(move, time) }
+  }
+
+  claim every other: Occasion {
+    if @mentions(other) { other.time <= now and (old self).mentions(other) }
+  }
+
+  while @lapses.last() is some(last) and last.broken.time > now { _ = @lapses.pop() }
+  if @lapses.last()?.restored is some(end) and end.time > now {
+    @lapses[@lapses.size - 1].restored = none
+  }
 }
 
 // A lapse that's never restored has no length, and adds nothing to a total.

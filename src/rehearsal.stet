@@ -5,6 +5,7 @@ import ./lapses { Log, Occasion, Ruling, is_breach }
 import ./minutes { Minutes }
 import ./nest { Nest, Place }
 import ./plan { Action, Need, Partner, Plan }
+import ./reserves { Reserve, are_forecast, fill_and_drain, reaches }
 import ./stage { Move, Stage, holder_after }
 import ./timeline { Timeline, value_after }
 
@@ -13,15 +14,19 @@ pub data Custody { artwork: Place, enclosing: Timeline<List<Place>> }
 
 pub data Inspection { need: Need, log: Log }
 
+// It's always complete as things stand: it has all that will follow if nothing moves again.
 pub type Journal {
   pub readonly moves: List<Move> = [],
   times: List<Minutes> = [0],  // Of the start, and of each move.
   pub readonly custody: List<Custody>,
   pub readonly inspections: List<Inspection>,
+  reserves: List<Reserve>,  // As forecast at the latest move.
 
-  // For proofs: where everything was at the start, and after each move.
+  // For proofs: where everything was at the start and after each move, and the forecast then.
   nests: ProofOnly<List<Nest>>,
+  forecasts: ProofOnly<List<List<Reserve>>>,
 }
+  claim @forecasts.size == @moves.size + 1 and @forecasts[@moves.size] == @reserves
   claim @nests.size == @moves.size + 1 and @times.size == @moves.size + 1
   claim @times[0] == 0 and @times.is_sorted()
   claim every at in 0..@moves.size { leads_to(@nests[at], @moves[at], @nests[at + 1]) }
@@ -51,22 +56,56 @@ fn Custody.new(artwork: Place, start: Nest) -> Custody {
   Custody { artwork, enclosing }
 }
 
-spec fn Inspection.is_true_to(self, plan: Plan, nests: [Nest], times: [Minutes]) -> Bool {
+// Whether there was such a time, once this many moves had been made and before any more were.
+// After the last move, time goes on for good.
+spec fn is_instant(times: [Minutes], move: Int, time: Int) -> Bool {
+  0 <= move < times.size
+    and times[move] <= time
+    and (move == times.size - 1 or time <= times[move + 1])
+}
+
+// The log is true at every instant. It has no other times in it, and blames a move only for what
+// happened when that move was made.
+spec fn Inspection.is_true_to(
+  self,
+  plan: Plan,
+  times: [Minutes],
+  nests: [Nest],
+  forecasts: [List<Reserve>],
+) -> Bool {
   nests.size == times.size
-    and (every move in 0..nests.size {
-      @log.says_met(move, times[move]) == handling.is_met(plan, nests[move], @need)
+    and forecasts.size == times.size
+    and (every move: Int, time: Minutes {
+      if is_instant(times, move, time) {
+        @log.says_met(move, time)
+          == handling.is_met(plan, nests[move], forecasts[move], time, @need)
+      }
     })
     and every occasion: Occasion {
-      if @log.mentions(occasion) { times.get(occasion.move) == occasion.time }
+      if @log.mentions(occasion) {
+        is_instant(times, occasion.move, occasion.time)
+          and (occasion.emptied is none) == (occasion.time == times[occasion.move])
+      }
     }
 }
 
-fn Inspection.new(plan: Plan, need: Need) -> Inspection {
-  claim result.need == need and result.is_true_to(plan, [plan.start], [0])
+fn Inspection.new(plan: Plan, reserves: List<Reserve>, need: Need) -> Inspection {
+  proved require are_forecast(plan, plan.start, reserves, 0)
+  claim result.need == need and result.is_true_to(plan, [0], [plan.start], [reserves])
 
-  var log = Log.new()
-  log.record(Occasion { move: 0, time: 0 }, handling.check(plan, plan.start, need))
-  Inspection { need, log }
+  var inspection = Inspection { need, log: Log.new() }
+  inspection.note(0, 0, handling.check(plan, plan.start, reserves, 0, need))
+  inspection
+}
+
+// A reserve's end is noted in advance, and taken back if another move comes first. One that's due
+// in the same minute as that move stands.
+fn Inspection.note(edit self, move: Size, now: Minutes, outlook: handling.Outlook) {
+  @log.forget_after(now)
+  @log.record(Occasion { move, time: now }, outlook.is_met)
+  if outlook.until is some(end) {
+    @log.record(Occasion { move, time: end.time, emptied: end.place }, not outlook.is_met)
+  }
 }
 
 pub fn Inspection.rulings(self) -> List<Ruling> { @log.judge(@need.allowance) }
@@ -78,11 +117,33 @@ pub fn Inspection.breach_count(self) -> Size {
   @rulings().count(ruling => not ruling.is_allowed)
 }
 
-// Every need was checked at the start and after every move.
+// Every need has a log, which is true at every instant.
 spec fn Journal.has_inspected_all(self, plan: Plan) -> Bool {
   @inspections.size == plan.needs.size and every at in 0..@inspections.size {
-    @inspections[at].need == plan.needs[at] and @inspections[at].is_true_to(plan, @nests, @times)
+    @inspections[at].need == plan.needs[at]
+      and @inspections[at].is_true_to(plan, @times, @nests, @forecasts)
   }
+}
+
+// Each reserve starts full or empty, and then fills and drains by the minute. No move changes it.
+spec fn Journal.has_tracked_reserves(self, plan: Plan) -> Bool {
+  (every move in 0..@nests.size {
+    fill_and_drain(plan, @nests[move], @forecasts[move], @times[move])
+  })
+    and every at, hold in plan.holds {
+      is_fed = reaches(plan, plan.start.around(hold.place), [], 0, hold.condition)
+      @forecasts[0][at].level_at(0) == (if is_fed { hold.length } else { 0 })
+        and every move in 1..@nests.size {
+          @forecasts[move][at].level_at(@times[move])
+            == @forecasts[move - 1][at].level_at(@times[move])
+        }
+    }
+}
+
+spec fn Journal.was_met(self, plan: Plan, need: Need, move: Int, time: Minutes) -> Bool {
+  require 0 <= move < @nests.size
+
+  handling.is_met(plan, @nests[move], @forecasts[move], time, need)
 }
 
 spec fn Journal.artworks(self) -> [Place] { @custody.map(custody => custody.artwork) }
@@ -100,17 +161,22 @@ spec fn Journal.tells(self, history: History) -> Bool {
 fn Journal.new(plan: Plan) -> Journal {
   claim result.artworks() == plan.artworks()
   claim result.nests == [plan.start] and result.has_inspected_all(plan)
+  claim result.has_tracked_reserves(plan)
 
+  start = reserves.at_start(plan)
   Journal {
     custody: plan.artworks().map(artwork => Custody.new(artwork, plan.start)),
-    inspections: plan.needs.map(need => Inspection.new(plan, need)),
+    inspections: plan.needs.map(need => Inspection.new(plan, start, need)),
+    reserves: start,
     nests: proof_only([plan.start]),
+    forecasts: proof_only([start]),
   }
 }
 
 fn Journal.record(edit self, plan: Plan, move: Move, time: Minutes, nest: Nest) {
   proved require leads_to(@nests[@moves.size], move, nest) and @has_inspected_all(plan)
-  proved require time >= @times[@moves.size]
+  proved require time >= @times[@moves.size] and @has_tracked_reserves(plan)
+  claim @has_tracked_reserves(plan)
   claim @has_inspected_all(plan) and @artworks() == (old self).artworks()
   claim @moves == old @moves + [move] and identical(@nests, old @nests + [nest])
   claim @times == old @times + [time]
@@ -119,14 +185,16 @@ fn Journal.record(edit self, plan: Plan, move: Move, time: Minutes, nest: Nest) 
     @custody[at].enclosing.record(nest.enclosing(@custody[at].artwork))
   }
 
-  occasion = Occasion { move: @moves.size + 1, time }
+  @reserves = reserves.after_move(plan, nest, @reserves, time)
   for at in 0..@inspections.size {
-    @inspections[at].log.record(occasion, handling.check(plan, nest, @inspections[at].need))
+    outlook = handling.check(plan, nest, @reserves, time, @inspections[at].need)
+    @inspections[at].note(@moves.size + 1, time, outlook)
   }
 
   @moves.push(move)
   @times.push(time)
   @nests = proof_only(@nests + [nest])
+  @forecasts = proof_only(@forecasts + [@reserves])
 }
 
 // Moves count from 1, and 0 is the start.
@@ -190,7 +258,7 @@ pub fn rehearse(plan: Plan) -> Rehearsal {
   // The journal covers the whole journey, every need and every artwork.
   claim result.journal.nests[0].holders == plan.start.holders
   claim result.journal.nests[result.journal.moves.size].holders == result.ending.nest.holders
-  claim result.journal.has_inspected_all(plan)
+  claim result.journal.has_inspected_all(plan) and result.journal.has_tracked_reserves(plan)
   claim result.journal.artworks() == plan.artworks()
 
   // A plan gets the all clear exactly when everyone finishes and no lapse is a breach.
@@ -203,17 +271,22 @@ pub fn rehearse(plan: Plan) -> Rehearsal {
 
   // It never gets it if a need with no allowance was unmet, however briefly.
   claim if result.went_well() {
-    every nest in result.journal.nests {
-      every need in plan.needs {
-        need.allowance is not none or handling.is_met(plan, nest, need)
+    every need in plan.needs {
+      every move: Int, time: Minutes {
+        if need.allowance is none and is_instant(result.journal.times, move, time) {
+          result.journal.was_met(plan, need, move, time)
+        }
       }
     }
   }
 
   // Nor is there a false alarm.
   claim if result.waiting.is_empty() and not result.went_well() {
-    any nest in result.journal.nests {
-      any need in plan.needs { not handling.is_met(plan, nest, need) }
+    any need in plan.needs {
+      any move: Int, time: Minutes {
+        is_instant(result.journal.times, move, time)
+          and not result.journal.was_met(plan, need, move, time)
+      }
     }
   }
 

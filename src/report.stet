@@ -77,15 +77,16 @@ fn lapse_lists(plan: Plan, journal: Journal) -> (Text, Text) {
 }
 
 fn lapse_table(plan: Plan, journal: Journal, inspection: Inspection) -> Text {
+  need = inspection.need
   var rows = List<List<Text>>()
   for ruling in inspection.rulings() {
     start = ruling.lapse.broken
     if ruling.lapse.restored is some(end) {
-      remark = ", {delay(end.time - start.time)} later{tally(inspection.need, ruling)}"
-      rows.push(lapse_row(plan, journal, start, "broken", ""))
-      rows.push(lapse_row(plan, journal, end, "restored", remark))
+      remark = ", {delay(end.time - start.time)} later{tally(need, ruling)}"
+      rows.push(lapse_row(plan, journal, need, start, "broken", ""))
+      rows.push(lapse_row(plan, journal, need, end, "restored", remark))
     } else {
-      rows.push(lapse_row(plan, journal, start, "broken", ", and never restored"))
+      rows.push(lapse_row(plan, journal, need, start, "broken", ", and never restored"))
     }
   }
 
@@ -98,7 +99,23 @@ fn tally(need: Need, ruling: Ruling) -> Text {
   " ({delay(ruling.total)} in all, {verdict})"
 }
 
-fn lapse_row(plan: Plan, journal: Journal, at: Occasion, news: Str, remark: Str) -> List<Text> {
+fn lapse_row(
+  plan: Plan,
+  journal: Journal,
+  need: Need,
+  at: Occasion,
+  news: Str,
+  remark: Str,
+) -> List<Text> {
+  if at.emptied is some(place) {
+    :present(condition) | :absent(condition) = need.demand else panic("only conditions are held")
+    return [
+      clock(at.time),
+      "hold",
+      "{news} when {plan.name(place)} runs out of {condition}{remark}",
+    ]
+  }
+
   cause = if at.move == 0 { "" } else { " when {sentence(plan, journal.moves[at.move - 1])}" }
   [clock(at.time), occasion(at.move), "{news}{cause}{remark}"]
 }

@@ -89,7 +89,7 @@ pub fn supplier(plan: Plan, nest: Nest, place: Place, condition: Str) -> Supplie
 }
 
 // When the supply stops, if it ever does. It's `now` if there's none to be had.
-pub fn Supplier.runs_out(self, reserves: [Reserve], now: Minutes) -> Minutes? {
+fn Supplier.runs_out(self, reserves: [Reserve], now: Minutes) -> Minutes? {
   match self {
     :provider => none
     :reserve(at) => reserves[at].runs_out
@@ -97,7 +97,16 @@ pub fn Supplier.runs_out(self, reserves: [Reserve], now: Minutes) -> Minutes? {
   }
 }
 
+// Each reserve outlasts whatever feeds it, with things as they stand now.
+pub spec fn are_forecast(plan: Plan, nest: Nest, reserves: [Reserve], now: Minutes) -> Bool {
+  reserves.size == plan.holds.size and every at, hold in plan.holds {
+    feed = supplier(plan, nest, hold.place, hold.condition)
+    reserves[at].runs_out == reserves[at].outlasts(feed.runs_out(reserves, now))
+  }
+}
+
 pub fn at_start(plan: Plan) -> List<Reserve> {
+  claim are_forecast(plan, plan.start, result, 0)
   claim fill_and_drain(plan, plan.start, result, 0)
 
   // A reserve that starts full is fed by a provider, so it gives nothing that a place lacked.
@@ -114,7 +123,7 @@ pub fn at_start(plan: Plan) -> List<Reserve> {
 
 // Takes each reserve as it is now, and forecasts it afresh for where things have moved to.
 pub fn after_move(plan: Plan, nest: Nest, before: [Reserve], now: Minutes) -> List<Reserve> {
-  claim fill_and_drain(plan, nest, result, now)
+  claim are_forecast(plan, nest, result, now) and fill_and_drain(plan, nest, result, now)
   claim every at in 0..before.size { result[at].level_at(now) == before[at].level_at(now) }
 
   forecast(plan, nest, before.map(reserve => reserve.level_at(now)), now)
