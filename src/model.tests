@@ -9,12 +9,20 @@ data Thing {
   traits: List<Text> = [],  // Its lines that aren't steps.
   script: List<Text> = [],
   waited: Int = 0,
+  reserves: Map<Text, Int> = Map(),  // What's left of each condition that it holds.
 }
 
 pub type World { things: List<Thing> }
 
-// How things stand at the start, or just after a move.
-pub data Snapshot { time: Int, move: Text, artworks: List<List<Text>>, needs_met: List<Bool> }
+// How things stand at the start, just after a move, or when any reserve has just run out.
+pub data Snapshot {
+  time: Int,
+  occasion: Text,
+  move: Text,
+  artworks: List<List<Text>>,
+  needs_met: List<Bool>,
+  sources: List<Text> = [],  // On a `hold`: for each need, what was serving it a minute before.
+}
 
 pub data Outcome { snapshots: List<Snapshot>, end_time: Int, waiting: List<Text> }
 
@@ -52,16 +60,68 @@ fn consent_to(verb: Str) -> Text {
   }
 }
 
-fn World.has(self, thing: Thing, condition: Str) -> Bool {
-  var is_present = false
+// The place that a thing is getting a condition from. A reserve is drawn on only when none comes
+// in.
+fn World.source(self, thing: Thing, condition: Str) -> Text? {
+  var source: Text? = none
   for name in thing.floor() {
-    traits = @things[@at(name)].traits
-    if traits.has("provides {condition}") { is_present = true }
-    if traits.has("blocks {condition}") { is_present = false }
+    outer = @things[@at(name)]
+    if outer.traits.has("provides {condition}") { source = name }
+    if outer.traits.has("blocks {condition}") { source = none }
+    if source is none and outer.reserves.get(condition) is some(left) and left > 0 { source = name }
   }
 
-  is_present
+  source
 }
+
+fn World.has(self, thing: Thing, condition: Str) -> Bool { @source(thing, condition) is not none }
+
+fn Thing.holds(self) -> List<(Text, Int)> {
+  @traits.filter(line => line.starts_with("holds")).map(line => {
+    words = line.words().list()
+    ("{words[1]}", number(words[3]))
+  })
+}
+
+// Things are declared after what they start in, so outer reserves are filled first.
+fn World.fill_reserves(edit self) {
+  for at in 0..@things.size {
+    for (condition, full) in @things[at].holds() {
+      left = if @has(@things[at], condition) { full } else { 0 }
+      @things[at].reserves[condition] = left
+    }
+  }
+}
+
+// Lets a minute pass for the reserves. Returns whether any of them changed.
+fn World.tick(edit self, time: Int, edit snapshots: List<Snapshot>) -> Bool {
+  var changes = List<(Int, Text, Int)>()
+  for at, thing in @things {
+    for (condition, full) in thing.holds() {
+      left = thing.reserves[condition]
+      is_fed = @has(thing, condition)
+      if is_fed and left < full { changes.push((at, condition, left + 1)) }
+      if not is_fed and left > 0 { changes.push((at, condition, left - 1)) }
+    }
+  }
+
+  has_run_out = changes.any(((_, _, left)) => left == 0)
+  sources: List<Text> = if has_run_out { @sources() } else { [] }
+  for (at, condition, left) in changes { @things[at].reserves[condition] = left }
+  if has_run_out {
+    snapshots.push(Snapshot { ..@snapshot(time, "hold", ""), sources })
+  }
+
+  not changes.is_empty()
+}
+
+fn World.sources(self) -> List<Text> {
+  @things.flat_map(thing => thing.traits
+    .filter(line => is_need(line))
+    .map(line => { @source(thing, line.words().list()[1]) else "nothing" }))
+}
+
+fn is_need(line: Str) -> Bool { line.starts_with("needs") or line.starts_with("avoids") }
 
 fn is_close(a: Thing, b: Thing, walls: Int) -> Bool {
   var common = 0
@@ -76,7 +136,7 @@ fn number(text: Str) -> Int {
   text.trim_suffix("m").to_int() else panic("plans use only minutes")
 }
 
-fn World.snapshot(self, time: Int, move: Str) -> Snapshot {
+fn World.snapshot(self, time: Int, occasion: Str, move: Str) -> Snapshot {
   var needs_met = List<Bool>()
   for thing in @things {
     for line in thing.traits {
@@ -91,7 +151,7 @@ fn World.snapshot(self, time: Int, move: Str) -> Snapshot {
   }
 
   artworks = @things.filter(thing => thing.is_artwork).map(thing => thing.floor().reversed())
-  Snapshot { time, move, artworks, needs_met }
+  Snapshot { time, occasion, move, artworks, needs_met }
 }
 
 fn Thing.step(self) -> Str { @script.first() else "" }
@@ -134,20 +194,26 @@ pub fn World.run(take self) -> Outcome {
 }
 
 fn play(edit world: World) -> Outcome {
-  var time = 0
-  var snapshots: List<Snapshot> = [world.snapshot(0, "")]
+  world.fill_reserves()
+  var time = 0, move_count = 0
+  var snapshots: List<Snapshot> = [world.snapshot(0, "start", "")]
   loop {
     if world.things.find_where(thing => world.is_wait_over(thing)) is some(at) {
       world.things[at].finish_step()
     } else if world.make_a_move() is some(move) {
-      snapshots.push(world.snapshot(time, move))
+      move_count += 1
+      snapshots.push(world.snapshot(time, "move {move_count}", move))
     } else if world.things.any(thing => thing.step().words().list() is ["wait", _]) {
       time += 1
       for edit thing in world.things { thing.waited += 1 }
+      _ = world.tick(time, edit snapshots)
     } else {
       break
     }
   }
+
+  var later = time + 1
+  while world.tick(later, edit snapshots) { later += 1 }
 
   waiting = world.things.filter(thing => not thing.script.is_empty()).map(thing => thing.name)
   Outcome { snapshots, end_time: time, waiting }
@@ -174,7 +240,9 @@ pub fn World.report(self) -> Text {
   var ending = copy self
   outcome = play(edit ending)
   snapshots = outcome.snapshots
-  moves = List.filled_by(snapshots.size - 1, at => (at + 1, copy snapshots[at + 1].move))
+  moves = List
+    .filled_by(snapshots.size, at => (at, copy snapshots[at].move))
+    .filter(((_, move)) => not move.is_empty())
   var lines = section("Moves", timetable(snapshots, moves))
   for artwork, thing in @things.filter(thing => thing.is_artwork) {
     lines += section("Custody of {thing.name}", timetable(snapshots, custody(snapshots, artwork)))
@@ -221,14 +289,11 @@ fn clock(time: Int) -> Text { "{time / 60}:{time % 60 / 10}{time % 10}" }
 // Each entry is a snapshot's number, and what there is to say about it.
 fn timetable(snapshots: [Snapshot], entries: [(Int, Text)]) -> List<Text> {
   (last, _) = entries.last() else return []
+  width = entries.map(((at, _)) => snapshots[at].occasion.size).max() else 0
   entries.map(((at, text)) => {
     time = clock(snapshots[at].time).pad_start(clock(snapshots[last].time).size)
-    "{time}  {occasion(at).pad_end(occasion(last).size)}  {text}"
+    "{time}  {snapshots[at].occasion.pad_end(width)}  {text}"
   })
-}
-
-fn occasion(at: Int) -> Text {
-  if at == 0 { "start" } else { "move {at}" }
 }
 
 fn inside(places: [Text]) -> Text {
@@ -252,9 +317,7 @@ fn World.need_titles(self) -> List<Text> {
   for at, thing in @things {
     for index, line in thing.traits {
       line_number = @last_line(at) - thing.script.size - thing.traits.size + 1 + index
-      if line.starts_with("needs") or line.starts_with("avoids") {
-        titles.push("{thing.name} {line} (line {line_number})")
-      }
+      if is_need(line) { titles.push("{thing.name} {line} (line {line_number})") }
     }
   }
 
@@ -271,17 +334,22 @@ fn is_over(length: Int, title: Str, words: Str) -> Bool {
   length > number(before.cut_last(' ').1 else panic("a title has spaces"))
 }
 
+fn cause(snapshot: Snapshot, need: Int, title: Str) -> Text {
+  if snapshot.occasion != "hold" { return snapshot.move }
+  "{snapshot.sources[need]} runs out of {title.words().list()[2]}"
+}
+
 fn lapses(snapshots: [Snapshot], need: Int, title: Str) -> List<(Int, Text)> {
   var entries = List<(Int, Text)>(), total = 0
   for at, snapshot in snapshots {
     if snapshot.needs_met[need] or (at > 0 and not snapshots[at - 1].needs_met[need]) { continue }
-    broken = if at == 0 { "broken" } else { "broken when {snapshot.move}" }
+    broken = if at == 0 { "broken" } else { "broken when {cause(snapshot, need, title)}" }
     if snapshots[at..].find_where(later => later.needs_met[need]) is some(gap) {
       mended = snapshots[at + gap]
       entries.push((at, broken))
       length = mended.time - snapshot.time
       total += length
-      var restored = "restored when {mended.move}, {delay(length)} later"
+      var restored = "restored when {cause(mended, need, title)}, {delay(length)} later"
       if title.contains(" except ") {
         is_long = is_over(length, title, "at a time") or is_over(total, title, "in all")
         restored += " ({delay(total)} in all, {if is_long { "too long" } else { "allowed" }})"
@@ -386,6 +454,7 @@ pub fn random_world(seed: Int) -> World {
   }
 
   if rng.chance(0.3) { _ = world.things[rng.below(count)].script.pop() }
+  if rng.chance(0.6) { world.add_holds(edit rng) }
   if rng.chance(0.6) { world.add_allowances(edit rng) }
   world
 }
@@ -398,7 +467,7 @@ fn random_length(edit rng: random.Rng) -> Int {
 fn World.add_allowances(edit self, edit rng: random.Rng) {
   for edit thing in @things {
     for edit line in thing.traits {
-      if not line.starts_with("needs") and not line.starts_with("avoids") { continue }
+      if not is_need(line) { continue }
       each_time = "{random_length(edit rng)}m at a time"
       in_all = "{random_length(edit rng)}m in all"
       match rng.below(4) {
@@ -407,6 +476,20 @@ fn World.add_allowances(edit self, edit rng: random.Rng) {
         2 => line += " except {each_time} and {in_all}"
         else => {}
       }
+    }
+  }
+}
+
+// Each hold comes with a need for what it holds, as otherwise few reserves would be drawn on.
+fn World.add_holds(edit self, edit rng: random.Rng) {
+  for at in 0..@things.size {
+    for condition in ["cool", "damp"] {
+      traits = @things[at].traits
+      if traits.has("provides {condition}") or traits.has("blocks {condition}") { continue }
+      if rng.chance(0.2) { continue }
+      @things[at].traits.push("holds {condition} for {1 + random_length(edit rng)}m")
+      need = "{["needs", "avoids"][rng.below(2)]} {condition}"
+      @things[rng.below(@things.size)].traits.push(need)
     }
   }
 }

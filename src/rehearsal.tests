@@ -104,14 +104,19 @@ fn value_at<T: Equal + Copy>(timeline: Timeline<T>, move: Int) -> T {
 }
 
 fn is_met_after(log: Log, move: Int) -> Bool {
-  lapse = log.lapses.last_where(lapse => lapse.broken.move <= move) else return true
-  lapse.restored is some(end) and end.move <= move
+  lapse = log.lapses.last_where(lapse => is_by(lapse.broken, move)) else return true
+  lapse.restored is some(end) and is_by(end, move)
+}
+
+fn is_by(occasion: Occasion, move: Int) -> Bool {
+  occasion.move < move or (occasion.move == move and occasion.emptied is none)
 }
 
 fn as_model_outcome(plan: Plan, outcome: Rehearsal) -> model.Outcome {
   journal = outcome.journal
   snapshots = List.filled_by(journal.moves.size + 1, at => model.Snapshot {
     time: journal.time_of(at),
+    occasion: if at == 0 { "start" } else { "move {at}" },
     move: if at == 0 { "" } else { sentence(plan, journal.moves[at - 1]) },
     artworks: journal.custody.map(custody => names(plan, value_at(custody.enclosing, at))),
     needs_met: journal.inspections.map(inspection => is_met_after(inspection.log, at)),
@@ -124,14 +129,28 @@ test "a rehearsal agrees with the model after every move" (seed: Int) {
   world = model.random_world(seed)
   plan = parser.parse(world.plan_text())
   outcome = rehearse(plan)
-  expected = world.run()
+  var expected = world.run()
+
+  // What happens between the moves is compared in the report's tests.
+  expected.snapshots.retain(snapshot => snapshot.occasion != "hold")
   expect as_model_outcome(plan, outcome) == expected
   expect outcome.went_well() == world.goes_well()
 }
 
+test "holds and allowances change no move, custody history or ending time" (seed: Int) {
+  lines = model.random_world(seed).plan_text().lines().map(line => "{line}")
+  bare =
+    lines.filter(line => not line.starts_with("holds")).map(line => "{line.cut_text(" except ").0}")
+  full = rehearse(parser.parse(lines.join("\n")))
+  plain = rehearse(parser.parse(bare.join("\n")))
+  expect full.journal.moves == plain.journal.moves and full.journal.times == plain.journal.times
+  expect full.journal.custody == plain.journal.custody
+  expect full.ending.now == plain.ending.now and full.waiting == plain.waiting
+}
+
 test "the random plans include long journeys that finish, and ones that get stuck" {
   outcomes = List.filled_by(100, seed => model.random_world(seed).run())
-  long = outcomes.filter(outcome => outcome.snapshots.size > 10)
+  long = outcomes.filter(outcome => outcome.snapshots.count(each => each.occasion != "hold") > 10)
   expect long.count(outcome => outcome.waiting.is_empty()) >= 10
   expect long.count(outcome => not outcome.waiting.is_empty()) >= 10
 }

@@ -113,6 +113,37 @@ test "a truck that leaves without the courier is a breach" {
   ]
 }
 
+test "a reserve serves any depth, and stays behind when its place is opened" {
+  plan = """
+    condition cool
+    site store; provides cool; release case
+    crate case in store; holds cool for 1h; leave store; yield to anna; admit nude
+    crate tray in case; release nude
+    artwork nude in tray; needs cool; wait 40m; leave tray; enter case
+    person anna; wait 30m; open case
+    """
+  expect section_of("Broken conditions", plan) == [
+    "nude needs cool (line 13)",
+    "0:30  move 2  broken when anna opens case",
+    "0:40  move 4  restored when nude enters case, 10m later",
+    "1:00  hold    broken when case runs out of cool, and never restored",
+  ]
+}
+
+test "a reserve can run out at the clock's very end" {
+  plan = """
+    condition cool
+    site store; provides cool; release outer
+    crate outer in store; holds cool for 4611686018427387903m; wait 1m; leave store
+    crate inner in outer; holds cool for 4611686018427387903m
+    artwork nude in inner; needs cool
+    """
+  expect section_of("Broken conditions", plan) == [
+    "nude needs cool (line 12)",
+    "153722867280912930:07  hold  broken when inner runs out of cool, and never restored",
+  ]
+}
+
 fn report_of(world: model.World) -> Text {
   plan = parser.parse(world.plan_text())
   describe(plan, rehearsal.rehearse(plan))
@@ -161,6 +192,9 @@ test "the first random plans agree too, and between them say all that a report c
     ", 1d ",
     "never restored",
     "Allowed lapses",
+    "hold    broken when",
+    "hold    restored when",
+    "runs out of cool, and never restored",
     "(a moment in all, allowed)",
     "m in all, allowed)",
     "m in all, too long)",
