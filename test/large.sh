@@ -72,3 +72,39 @@ expect_summary 0 '0 moves, ending at 0:00: no breaches, nobody left waiting.'
 echo 'condition Damp99999' >> plan
 expect_summary 2 '' 2> err
 grep -qx 'rehearse: line 100002: `Damp99999` .* `damp99999`, on line 100000' err
+
+# 100,000 nested crates each hold the cool for a million days, and run out one after another.
+awk 'BEGIN {
+  print "condition cool\nsite store\nprovides cool\nrelease c0\ncrate c0 in store\nleave store"
+  for (i = 1; i <= 100000; i++) print "crate c" i " in c" (i - 1) "\nholds cool for 1000000d"
+  print "artwork ring in c100000\nneeds cool"
+}' > plan
+expect_summary 1 '1 move, ending at 0:00: 1 breach, nobody left waiting.'
+expect_lines 1 ' 2400000000000:00  hold  broken when c100000 runs out of cool, and never restored$'
+
+# A thousand crates wait in the yard for a minute longer than each of their reserves lasts.
+awk 'BEGIN {
+  print "condition cool\nsite store\nprovides cool"
+  for (i = 0; i < 1000; i++) print "release anyone"
+  print "vehicle truck\nprovides cool"
+  for (i = 0; i < 1000; i++) print "admit anyone"
+  for (i = 1; i <= 1000; i++) {
+    print "crate c" i " in store\nholds cool for " i "m\nleave store\nwait " (i + 1) "m\nenter truck"
+    print "artwork a" i " in c" i "\nneeds cool except 1m at a time"
+  }
+}' > plan
+expect_summary 0 '2,000 moves, ending at 16:41: no breaches, nobody left waiting.'
+expect_lines 1000 'hold  *broken when c[0-9]* runs out of cool$'
+expect_lines 1000 '1m later (1m in all, allowed)$'
+
+# One crate runs out 60,000 times, and the last of those lapses is one too many.
+awk 'BEGIN {
+  print "condition cool\nsite store\nprovides cool"
+  for (i = 0; i < 60000; i++) print "release case\nadmit case"
+  print "crate case in store\nholds cool for 1m"
+  for (i = 0; i < 60000; i++) print "wait 1m\nleave store\nwait 2m\nenter store"
+  print "artwork bust in case\nneeds cool except 59999m in all"
+}' > plan
+expect_summary 1 '120,000 moves, ending at 3000:00: 1 breach, nobody left waiting.'
+expect_lines 60000 'broken when case runs out of cool$'
+expect_lines 59999 ' in all, allowed)$'
