@@ -41,7 +41,13 @@ pub data RunOut { place: Place, time: Minutes }
 // Whether a need is met now. If nothing moves, that changes just when a reserve runs out.
 pub data Outlook { is_met: Bool, until: RunOut? = none }
 
-pub fn check(plan: Plan, nest: Nest, reserves: [Reserve], now: Minutes, need: Need) -> Outlook {
+pub inline fn check(
+  plan: Plan,
+  nest: Nest,
+  reserves: [Reserve],
+  now: Minutes,
+  need: Need,
+) -> Outlook {
   proved require are_forecast(plan, nest, reserves, now)
   claim if result.until is some(end) { end.time > now }
   claim every time: Minutes {

@@ -32,9 +32,8 @@ pub data Party {
   name: Text,
   kind: Kind,
   script: List<Step> = [],
-  provides: List<Text> = [],  // These three are about what's inside it.
+  provides: List<Text> = [],  // These two are about what's inside it.
   blocks: List<Text> = [],
-  holds: List<Size> = [],  // Positions in the plan's list of holds.
 }
 
 // A place's reserve of a condition lasts `length` when it's full.
@@ -53,17 +52,21 @@ pub type Plan {
   pub readonly start: Nest = Nest.new(),
   pub readonly needs: List<Need> = [],
   pub readonly holds: List<Hold> = [],
+
+  // For each place, its positions in `holds`. In Party, they'd slow the search for each next move.
+  holds_by_place: List<List<Size>> = [],
 }
   // The parties and the starting nest are the same places.
   claim @parties.size == @start.holders.size
 
-  // Each party lists its own holds, and no others.
-  claim every place, party in @parties {
-    every at in party.holds { at < @holds.size and @holds[at].place == place }
+  // Each place lists its own holds, and no others.
+  claim @holds_by_place.size == @parties.size
+  claim every place, own in @holds_by_place {
+    every at in own { at < @holds.size and @holds[at].place == place }
   }
 
   claim every at, hold in @holds {
-    hold.place < @parties.size and @parties[hold.place].holds.has(at)
+    hold.place < @parties.size and @holds_by_place[hold.place].has(at)
   }
 
 pub fn Plan.new() -> Plan { Plan {} }
@@ -76,6 +79,7 @@ pub fn Plan.add_place(edit self, name: Str, kind: Kind, holder: Place?) {
 
   @parties.push(Party { name, kind })
   @start.add(holder)
+  @holds_by_place.push([])
 }
 
 pub fn Plan.add_step(edit self, place: Place, take step: Step) { @parties[place].script.push(step) }
@@ -89,13 +93,13 @@ pub fn Plan.block(edit self, place: Place, condition: Str) {
 }
 
 pub fn Plan.add_hold(edit self, take hold: Hold) {
-  @parties[hold.place].holds.push(@holds.size)
+  @holds_by_place[hold.place].push(@holds.size)
   @holds.push(hold)
 }
 
 // Returns the position of a place's hold of a condition, if it has one.
 pub fn Plan.find_hold(self, place: Place, condition: Str) -> Size? {
-  @parties[place].holds.first_where(at => @holds[at].condition == condition)
+  @holds_by_place[place].first_where(at => @holds[at].condition == condition)
 }
 
 pub fn Plan.add_need(edit self, take need: Need) { @needs.push(need) }

@@ -98,10 +98,8 @@ fn Inspection.new(plan: Plan, reserves: List<Reserve>, need: Need) -> Inspection
   inspection
 }
 
-// A reserve's end is noted in advance, and taken back if another move comes first. One that's due
-// in the same minute as that move stands.
+// A reserve's end is noted in advance, as if nothing will move again.
 fn Inspection.note(edit self, move: Size, now: Minutes, outlook: handling.Outlook) {
-  @log.forget_after(now)
   @log.record(Occasion { move, time: now }, outlook.is_met)
   if outlook.until is some(end) {
     @log.record(Occasion { move, time: end.time, emptied: end.place }, not outlook.is_met)
@@ -183,6 +181,11 @@ fn Journal.record(edit self, plan: Plan, move: Move, time: Minutes, nest: Nest) 
 
   for at in 0..@custody.size {
     @custody[at].enclosing.record(nest.enclosing(@custody[at].artwork))
+  }
+
+  // A reserve that was due to run out later now may not. One that was due this minute already has.
+  if not plan.holds.is_empty() {
+    for edit inspection in @inspections { inspection.log.forget_after(time) }
   }
 
   @reserves = reserves.after_move(plan, nest, @reserves, time)

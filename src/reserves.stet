@@ -75,7 +75,7 @@ pub spec fn fill_and_drain(plan: Plan, nest: Nest, reserves: [Reserve], now: Min
 // What's nearest around a place, of all that has a say in a condition. A block gives `nothing`.
 pub type Supplier = provider | reserve(Size) | nothing
 
-pub fn supplier(plan: Plan, nest: Nest, place: Place, condition: Str) -> Supplier {
+pub inline fn supplier(plan: Plan, nest: Nest, place: Place, condition: Str) -> Supplier {
   var inner = place
   while nest.holders[inner] is some(outer) {
     party = plan.parties[outer]
