@@ -2,7 +2,9 @@
 import ./minutes { Minutes }
 import ./nest { Nest, Place }
 import ./plan { Demand, Need, Plan }
-import ./reserves { Reserve, are_forecast, reaches, supplier }
+import ./reserves {
+  Reserve, are_forecast, is_supplied, lasts_as_forecast, nearest_supplier, reaches, supplier,
+}
 
 // Two places are close if they're under one roof, and few enough other places enclose one of them
 // but not the other. Being outside doesn't count as a roof, since it may be anywhere in the world.
@@ -38,6 +40,23 @@ pub spec fn is_met(plan: Plan, nest: Nest, reserves: [Reserve], time: Minutes, n
 
 pub data RunOut { place: Place, time: Minutes }
 
+// The place is around the need, and its reserve of the need's condition is just now used up.
+pub spec fn has_run_out(
+  plan: Plan,
+  nest: Nest,
+  reserves: [Reserve],
+  need: Need,
+  end: RunOut,
+) -> Bool {
+  :present(condition) | :absent(condition) = need.demand else return false
+  nest.around(need.place).has(end.place) and end.time > 0 and any at, hold in plan.holds {
+    hold.is_of(end.place, condition)
+      and reserves.get(at) is some(reserve)
+      and reserve.level_at(end.time - 1) > 0
+      and reserve.level_at(end.time) == 0
+  }
+}
+
 // Whether a need is met now. If nothing moves, that changes just when a reserve runs out.
 pub data Outlook { is_met: Bool, until: RunOut? = none }
 
@@ -49,7 +68,10 @@ pub inline fn check(
   need: Need,
 ) -> Outlook {
   proved require are_forecast(plan, nest, reserves, now)
-  claim if result.until is some(end) { end.time > now }
+  claim if result.until is some(end) {
+    end.time > now and has_run_out(plan, nest, reserves, need, end)
+  }
+
   claim every time: Minutes {
     if time >= now {
       has_changed = result.until is some(end) and end.time <= time
@@ -63,6 +85,19 @@ pub inline fn check(
     :near(companion, walls) => return Outlook {
       is_met: is_within(nest, need.place, companion, walls),
     }
+  }
+
+  prove every time: Minutes {
+    if time >= now {
+      reaches(plan, nest.around(need.place), reserves, time, condition) == is_supplied(
+        nearest_supplier(plan, nest.around(need.place), condition),
+        reserves,
+        now,
+        time,
+      )
+    }
+  } by {
+    lasts_as_forecast(plan, nest, reserves, now, need.place, condition, time)
   }
 
   match supplier(plan, nest, need.place, condition) {

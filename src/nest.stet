@@ -134,7 +134,7 @@ pub spec fn goes_along(before: Nest, after: Nest, mover: Int, place: Int) -> Boo
   }
 }
 
-proof fn outer_has_fewer_around(nest: Nest, inner: Int, outer: Int) {
+pub proof fn outer_has_fewer_around(nest: Nest, inner: Int, outer: Int) {
   claim if nest.around(inner).has(outer) { nest.around(outer).size < nest.around(inner).size }
 }
 

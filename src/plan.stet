@@ -37,7 +37,11 @@ pub data Party {
 }
 
 // A place's reserve of a condition lasts `length` when it's full.
-pub data Hold { place: Place, condition: Text, length: Minutes }
+pub data Hold { place: Place, condition: Text, length: Minutes } where length > 0
+
+pub spec fn Hold.is_of(self, place: Int, condition: Str) -> Bool {
+  @place == place and @condition == condition
+}
 
 pub type Demand = present(Text) | absent(Text) | near(companion: Place, walls: Int)
 
@@ -69,6 +73,11 @@ pub type Plan {
     hold.place < @parties.size and @holds_by_place[hold.place].has(at)
   }
 
+  // No place has two reserves of one condition.
+  claim every a, first in @holds {
+    every b, second in @holds { a == b or not second.is_of(first.place, first.condition) }
+  }
+
 pub fn Plan.new() -> Plan { Plan {} }
 
 // This is the only way to add a place, so its party and its holder get the same number.
@@ -93,12 +102,16 @@ pub fn Plan.block(edit self, place: Place, condition: Str) {
 }
 
 pub fn Plan.add_hold(edit self, take hold: Hold) {
+  require @find_hold(hold.place, hold.condition) is none
+
   @holds_by_place[hold.place].push(@holds.size)
   @holds.push(hold)
 }
 
 // Returns the position of a place's hold of a condition, if it has one.
 pub fn Plan.find_hold(self, place: Place, condition: Str) -> Size? {
+  claim result == @holds.find_where(hold => hold.is_of(place, condition))
+
   @holds_by_place[place].first_where(at => @holds[at].condition == condition)
 }
 

@@ -1,5 +1,5 @@
 // Runs all the scripts of a plan together, and records what happens.
-import ./handling
+import ./handling { Outlook, RunOut, has_run_out }
 import ./history { History }
 import ./lapses { Log, Occasion, Ruling, is_breach }
 import ./minutes { Minutes }
@@ -64,8 +64,8 @@ spec fn is_instant(times: [Minutes], move: Int, time: Int) -> Bool {
     and (move == times.size - 1 or time <= times[move + 1])
 }
 
-// The log is true at every instant. It has no other times in it, and blames a move only for what
-// happened when that move was made.
+// The log is true at every instant. It blames a move only for what happened when that move was
+// made, and a reserve only when it ran out.
 spec fn Inspection.is_true_to(
   self,
   plan: Plan,
@@ -85,6 +85,10 @@ spec fn Inspection.is_true_to(
       if @log.mentions(occasion) {
         is_instant(times, occasion.move, occasion.time)
           and (occasion.emptied is none) == (occasion.time == times[occasion.move])
+          and if occasion.emptied is some(place) {
+            end = RunOut { place, time: occasion.time }
+            has_run_out(plan, nests[occasion.move], forecasts[occasion.move], @need, end)
+          }
       }
     }
 }
@@ -99,7 +103,13 @@ fn Inspection.new(plan: Plan, reserves: List<Reserve>, need: Need) -> Inspection
 }
 
 // A reserve's end is noted in advance, as if nothing will move again.
-fn Inspection.note(edit self, move: Size, now: Minutes, outlook: handling.Outlook) {
+fn Inspection.note(edit self, move: Size, now: Minutes, outlook: Outlook) {
+  proved require every other: Occasion {
+    if @log.mentions(other) { other.move < move and other.time <= now }
+  }
+
+  proved require if outlook.until is some(end) { end.time > now }
+
   @log.record(Occasion { move, time: now }, outlook.is_met)
   if outlook.until is some(end) {
     @log.record(Occasion { move, time: end.time, emptied: end.place }, not outlook.is_met)
@@ -125,9 +135,10 @@ spec fn Journal.has_inspected_all(self, plan: Plan) -> Bool {
 
 // Each reserve starts full or empty, and then fills and drains by the minute. No move changes it.
 spec fn Journal.has_tracked_reserves(self, plan: Plan) -> Bool {
-  (every move in 0..@nests.size {
-    fill_and_drain(plan, @nests[move], @forecasts[move], @times[move])
-  })
+  are_forecast(plan, @nests[@moves.size], @reserves, @times[@moves.size])
+    and (every move in 0..@nests.size {
+      fill_and_drain(plan, @nests[move], @forecasts[move], @times[move])
+    })
     and every at, hold in plan.holds {
       is_fed = reaches(plan, plan.start.around(hold.place), [], 0, hold.condition)
       @forecasts[0][at].level_at(0) == (if is_fed { hold.length } else { 0 })
