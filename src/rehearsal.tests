@@ -1,3 +1,4 @@
+import ./lapses { Log, Occasion }
 import ./model
 import ./parser
 

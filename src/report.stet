@@ -1,10 +1,11 @@
 // Puts a rehearsal into words.
 import unicode
+import ./inspection { Inspection }
 import ./lapses { Occasion, Ruling }
 import ./minutes { Minutes, clock }
 import ./nest { Place }
 import ./plan { Need, Plan, Source, Step }
-import ./rehearsal { Custody, Inspection, Journal, Rehearsal }
+import ./rehearsal { Custody, Journal, Rehearsal }
 import ./stage { Move, Stage, requested_move }
 
 pub fn describe(plan: Plan, outcome: Rehearsal) -> Text {
