@@ -72,15 +72,19 @@ pub fn Log.record(edit self, occasion: Occasion, is_met: Bool) {
   if not is_met and not was_broken { @lapses.push(Lapse { broken: occasion, restored: none }) }
 }
 
+// It says the same as `whole` up to `now`, and has no occasion that's later.
+pub spec fn Log.is_cut_from(self, whole: Log, now: Minutes) -> Bool {
+  (every move: Int, time: Int {
+    if time <= now { @says_met(move, time) == whole.says_met(move, time) }
+  })
+    and every other: Occasion {
+      if @mentions(other) { other.time <= now and whole.mentions(other) }
+    }
+}
+
 // Takes back whatever was recorded for a later time than this.
 pub fn Log.forget_after(edit self, now: Minutes) {
-  claim every move: Int, time: Int {
-    if time <= now { @says_met(move, time) == (old self).says_met(move, time) }
-  }
-
-  claim every other: Occasion {
-    if @mentions(other) { other.time <= now and (old self).mentions(other) }
-  }
+  claim @is_cut_from(old self, now)
 
   while @lapses.last() is some(last) and last.broken.time > now { _ = @lapses.pop() }
   if @lapses.last()?.restored is some(end) and end.time > now {
@@ -136,4 +140,16 @@ pub fn Log.judge(self, allowance: Allowance?) -> List<Ruling> {
 fn is_within(length: Minutes, limit: Minutes?) -> Bool {
   most = limit else return true
   length <= most
+}
+
+// The ends of a lapse are on the log, and the need is unmet at the one and met at the other.
+pub proof fn lapse_is_told(log: Log, at: Size) {
+  require at < log.lapses.size
+  claim log.mentions(log.lapses[at].broken)
+  claim not log.says_met(log.lapses[at].broken.move, log.lapses[at].broken.time)
+  claim if log.lapses[at].restored is some(end) {
+    log.mentions(end) and log.says_met(end.move, end.time)
+  }
+
+  claim log.lapses[at].length() <= total_length(log.lapses[..at + 1])
 }

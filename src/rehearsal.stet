@@ -1,8 +1,7 @@
 // Runs all the scripts of a plan together, and records what happens.
 import ./handling
 import ./history { History }
-import ./inspection { Inspection, is_instant }
-import ./lapses { is_breach }
+import ./inspection { Inspection, is_instant, is_soon_met }
 import ./minutes { Minutes }
 import ./nest { Nest, Place }
 import ./plan { Action, Need, Partner, Plan }
@@ -79,10 +78,24 @@ spec fn Journal.has_tracked_reserves(self, plan: Plan) -> Bool {
     }
 }
 
-spec fn Journal.was_met(self, plan: Plan, need: Need, move: Int, time: Minutes) -> Bool {
-  require 0 <= move < @nests.size
+// At every instant, the need was met or soon would be. And what it needs is provided in the end.
+spec fn Journal.kept_safe(self, plan: Plan, need: Need) -> Bool {
+  (every move: Size, time: Minutes {
+    if is_instant(@times, move, time) {
+      handling.is_met(plan, @nests[move], @forecasts[move], time, need)
+        or is_soon_met(plan, @times, @nests, @forecasts, need, move, time)
+    }
+  })
+    and if need.demand is :present(condition) {
+      reaches(plan, @nests[@moves.size].around(need.place), [], 0, condition)
+    }
+}
 
-  handling.is_met(plan, @nests[move], @forecasts[move], time, need)
+spec fn Journal.saw_unmet(self, plan: Plan, need: Need) -> Bool {
+  any move: Size, time: Minutes {
+    is_instant(@times, move, time)
+      and not handling.is_met(plan, @nests[move], @forecasts[move], time, need)
+  }
 }
 
 spec fn Journal.artworks(self) -> [Place] { @custody.map(custody => custody.artwork) }
@@ -124,15 +137,60 @@ fn Journal.record(edit self, plan: Plan, move: Move, time: Minutes, nest: Nest) 
     @custody[at].enclosing.record(nest.enclosing(@custody[at].artwork))
   }
 
+  spec before = @inspections
+  prove every earlier in @times { earlier <= time }
+
   // A reserve that was due to run out later now may not. One that was due this minute already has.
   if not plan.holds.is_empty() {
-    for edit inspection in @inspections { inspection.log.forget_after(time) }
+    for at in 0..@inspections.size {
+      invariant @inspections.size == before.size
+      invariant every done in 0..at {
+        @inspections[done].need == before[done].need
+          and @inspections[done].log.is_cut_from(before[done].log, time)
+      }
+
+      invariant every rest in at..before.size { identical(@inspections[rest], before[rest]) }
+
+      @inspections[at].log.forget_after(time)
+    }
+  }
+
+  spec cut = @inspections
+  prove every at in 0..cut.size {
+    cut[at].need == before[at].need and cut[at].log.is_cut_from(before[at].log, time)
+  } by {
+    inspection.nothing_is_ahead(before[at], plan, @times, @nests, @forecasts, time)
   }
 
   @reserves = reserves.after_move(plan, nest, @reserves, time)
   for at in 0..@inspections.size {
-    outlook = handling.check(plan, nest, @reserves, time, @inspections[at].need)
-    @inspections[at].note(@moves.size + 1, time, outlook)
+    invariant @inspections.size == cut.size
+    invariant every done in 0..at {
+      @inspections[done].goes_on_from(cut[done], plan, nest, @reserves, @times.size, time)
+    }
+
+    invariant every rest in at..cut.size { identical(@inspections[rest], cut[rest]) }
+
+    proof inspection.is_ready_once_cut(before[at], cut[at], plan, @times, @nests, @forecasts, time)
+    @inspections[at].look(plan, nest, @reserves, @times.size, time)
+  }
+
+  prove every at, after in @inspections {
+    after.need == before[at].need
+      and after.is_true_to(plan, @times + [time], @nests + [nest], @forecasts + [@reserves])
+  } by {
+    inspection.stays_true(
+      before[at],
+      cut[at],
+      after,
+      plan,
+      @times,
+      @nests,
+      @forecasts,
+      time,
+      nest,
+      @reserves,
+    )
   }
 
   @moves.push(move)
@@ -207,31 +265,18 @@ pub fn rehearse(plan: Plan) -> Rehearsal {
 
   // A plan gets the all clear exactly when everyone finishes and no lapse is a breach.
   claim result.went_well()
-    == (result.waiting.is_empty() and every inspection in result.journal.inspections {
-      every at in 0..inspection.log.lapses.size {
-        not is_breach(inspection.log.lapses, at, inspection.need.allowance)
-      }
-    })
+    == (result.waiting.is_empty()
+      and every each in result.journal.inspections { each.has_no_breach() })
 
-  // It never gets it if a need with no allowance was unmet, however briefly.
+  // It never gets it if a need was unmet, however briefly, unless an allowance covers that. Nor if
+  // a need is left depending on a reserve.
   claim if result.went_well() {
-    every need in plan.needs {
-      every move: Int, time: Minutes {
-        if need.allowance is none and is_instant(result.journal.times, move, time) {
-          result.journal.was_met(plan, need, move, time)
-        }
-      }
-    }
+    every need in plan.needs { result.journal.kept_safe(plan, need) }
   }
 
   // Nor is there a false alarm.
   claim if result.waiting.is_empty() and not result.went_well() {
-    any need in plan.needs {
-      any move: Int, time: Minutes {
-        is_instant(result.journal.times, move, time)
-          and not result.journal.was_met(plan, need, move, time)
-      }
-    }
+    any need in plan.needs { result.journal.saw_unmet(plan, need) }
   }
 
   claim if result.went_well() {
@@ -273,10 +318,50 @@ pub fn rehearse(plan: Plan) -> Rehearsal {
     spec history = history.then(event, stage)
   }
 
+  prove every at, each in journal.inspections {
+    if each.has_no_breach() {
+      journal.kept_safe(plan, plan.needs[at])
+    } else {
+      journal.saw_unmet(plan, plan.needs[at])
+    }
+  } by {
+    verdict_is_sound(plan, journal, at)
+  }
+
   Rehearsal {
     journal,
     ending: stage,
     waiting: stage.unfinished(plan),
     history: proof_only(history),
+  }
+}
+
+proof fn verdict_is_sound(plan: Plan, journal: Journal, at: Size) {
+  require journal.has_inspected_all(plan) and journal.has_tracked_reserves(plan)
+  require at < journal.inspections.size
+  claim if journal.inspections[at].has_no_breach() {
+    journal.kept_safe(plan, plan.needs[at])
+  } else {
+    journal.saw_unmet(plan, plan.needs[at])
+  }
+
+  each = journal.inspections[at]
+  times = journal.times
+  if each.has_no_breach() {
+    inspection.no_reserve_is_relied_on(
+      each, plan, times, journal.nests, journal.forecasts, journal.moves.size,
+    )
+    prove every move: Size, time: Minutes {
+      if is_instant(times, move, time) {
+        handling.is_met(plan, journal.nests[move], journal.forecasts[move], time, each.need)
+          or is_soon_met(plan, times, journal.nests, journal.forecasts, each.need, move, time)
+      }
+    } by {
+      inspection.no_breach_is_missed(
+        each, plan, times, journal.nests, journal.forecasts, move, time,
+      )
+    }
+  } else {
+    inspection.no_breach_is_invented(each, plan, times, journal.nests, journal.forecasts)
   }
 }
