@@ -219,16 +219,11 @@ pub proof fn no_breach_is_missed(
   claim handling.is_met(plan, nests[move], forecasts[move], time, inspection.need)
     or is_soon_met(plan, times, nests, forecasts, inspection.need, move, time)
 
-  prove inspection.log.says_met(move, time)
-    == handling.is_met(plan, nests[move], forecasts[move], time, inspection.need)
-
   if inspection.log.lapses.find_where(lapse => lapse.covers(move, time)) is some(at) {
     lapse_is_told(inspection.log, at)
-    prove not is_breach(inspection.log.lapses, at, inspection.need.allowance)
     if inspection.log.lapses[at].restored is some(end) {
       prove is_instant(times, end.move, end.time)
       prove end.move >= move and end.time >= time
-      prove handling.is_met(plan, nests[end.move], forecasts[end.move], end.time, inspection.need)
     }
   }
 }
@@ -251,8 +246,8 @@ pub proof fn no_reserve_is_relied_on(
     reaches(plan, nests[last].around(inspection.need.place), [], 0, condition)
   }
 
+  // At the clock's very end, there's no later time at which the need could be restored.
   no_breach_is_missed(inspection, plan, times, nests, forecasts, last, Int.max_value())
-  prove handling.is_met(plan, nests[last], forecasts[last], Int.max_value(), inspection.need)
   if inspection.need.demand is :present(condition) {
     only_providers_last(
       plan,

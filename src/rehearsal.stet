@@ -143,7 +143,6 @@ fn Journal.record(edit self, plan: Plan, move: Move, time: Minutes, nest: Nest) 
   // A reserve that was due to run out later now may not. One that was due this minute already has.
   if not plan.holds.is_empty() {
     for at in 0..@inspections.size {
-      invariant @inspections.size == before.size
       invariant every done in 0..at {
         @inspections[done].need == before[done].need
           and @inspections[done].log.is_cut_from(before[done].log, time)
@@ -164,13 +163,6 @@ fn Journal.record(edit self, plan: Plan, move: Move, time: Minutes, nest: Nest) 
 
   @reserves = reserves.after_move(plan, nest, @reserves, time)
   for at in 0..@inspections.size {
-    invariant @inspections.size == cut.size
-    invariant every done in 0..at {
-      @inspections[done].goes_on_from(cut[done], plan, nest, @reserves, @times.size, time)
-    }
-
-    invariant every rest in at..cut.size { identical(@inspections[rest], cut[rest]) }
-
     proof inspection.is_ready_once_cut(before[at], cut[at], plan, @times, @nests, @forecasts, time)
     @inspections[at].look(plan, nest, @reserves, @times.size, time)
   }

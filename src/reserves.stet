@@ -296,20 +296,6 @@ proof fn feed_is_further_out(plan: Plan, nest: Nest, at: Size) {
   }
 }
 
-proof fn reaches_through(
-  plan: Plan,
-  outer: Int,
-  further: [Int],
-  reserves: [Reserve],
-  time: Minutes,
-  condition: Str,
-) {
-  claim reaches(plan, [outer] + further, reserves, time, condition)
-    == (provides(plan, outer, condition)
-      or has_reserve(plan, outer, reserves, time, condition)
-      or (not blocks(plan, outer, condition) and reaches(plan, further, reserves, time, condition)))
-}
-
 // A place has a condition until its nearest supplier stops, and never after that.
 pub proof fn lasts_as_forecast(
   plan: Plan,
@@ -327,7 +313,6 @@ pub proof fn lasts_as_forecast(
 
   if nest.holders.get(place) is some(some(outer)) {
     lasts_as_forecast(plan, nest, reserves, now, outer, condition, time)
-    reaches_through(plan, outer, nest.around(outer), reserves, time, condition)
   }
 }
 
@@ -347,7 +332,6 @@ proof fn lasts_if_provided(
 
   if nest.holders.get(place) is some(some(outer)) {
     lasts_if_provided(plan, nest, reserves, now, outer, condition)
-    reaches_through(plan, outer, nest.around(outer), [], 0, condition)
   }
 }
 
@@ -364,6 +348,7 @@ pub proof fn only_providers_last(
   claim reaches(plan, nest.around(place), reserves, Int.max_value(), condition)
     == reaches(plan, nest.around(place), [], 0, condition)
 
+  // A supply that stops at all has stopped by then.
   lasts_as_forecast(plan, nest, reserves, now, place, condition, Int.max_value())
   lasts_if_provided(plan, nest, reserves, now, place, condition)
 }
