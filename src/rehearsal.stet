@@ -202,6 +202,10 @@ pub data Rehearsal {
 }
 
 pub fn Rehearsal.went_well(self) -> Bool {
+  // A plan gets the all clear exactly when everyone finishes and no lapse is a breach.
+  claim result
+    == (@waiting.is_empty() and every each in @journal.inspections { each.has_no_breach() })
+
   @waiting.is_empty() and @journal.inspections.all(inspection => inspection.breach_count() == 0)
 }
 
@@ -255,13 +259,8 @@ pub fn rehearse(plan: Plan) -> Rehearsal {
   claim result.journal.has_inspected_all(plan) and result.journal.has_tracked_reserves(plan)
   claim result.journal.artworks() == plan.artworks()
 
-  // A plan gets the all clear exactly when everyone finishes and no lapse is a breach.
-  claim result.went_well()
-    == (result.waiting.is_empty()
-      and every each in result.journal.inspections { each.has_no_breach() })
-
-  // It never gets it if a need was unmet, however briefly, unless an allowance covers that. Nor if
-  // a need is left depending on a reserve.
+  // A plan never gets the all clear if a need was unmet, however briefly, unless an allowance
+  // covers that. Nor if a need is left depending on a reserve.
   claim if result.went_well() {
     every need in plan.needs { result.journal.kept_safe(plan, need) }
   }
