@@ -102,7 +102,7 @@ pub fn Plan.block(edit self, place: Place, condition: Str) {
 }
 
 pub fn Plan.add_hold(edit self, take hold: Hold) {
-  require @find_hold(hold.place, hold.condition) is none
+  proved require not @holds.any(other => other.is_of(hold.place, hold.condition))
 
   @holds_by_place[hold.place].push(@holds.size)
   @holds.push(hold)
