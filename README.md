@@ -2,13 +2,14 @@
 
 `rehearse` tries out an artwork's journey before it's made. You give each site, vehicle, crate,
 person and artwork a small script. It runs them together, and prints the moves, each artwork's
-custody history, any broken handling conditions and anyone left waiting.
+custody history, any broken handling conditions, any allowed lapses and anyone left waiting.
 
     stet build                      # writes tmp/main
     tmp/main examples/loan.plan     # Paris to London by truck and ferry, and all goes well
+    tmp/main examples/flight.plan   # by air, in a crate that holds its climate
     tmp/main examples/mishap.plan   # the plan below
 
-With no file, it reads standard input. It exits with 0 if all went well, 1 if a condition was broken
+With no file, it reads standard input. It exits with 0 if all went well, 1 if there was a breach
 or anyone was left waiting, 2 if the plan can't be read, and 3 if the report can't be written.
 A pipe that's closed early, as by `head`, ends it with 141.
 
@@ -117,13 +118,15 @@ from the start.
 
 **Conditions.** `condition NAME` declares one, anywhere in the plan. It may be declared again in the
 same spelling, but not in one that differs only in capitals, such as `damp` and `Damp`. The lines
-below aren't steps: they apply for the whole journey, and needs are checked at the start and after
-every move. A broken condition is reported, and doesn't stop the journey.
+below aren't steps: they apply for the whole journey, and needs are checked at the start, after
+every move and whenever a reserve runs out. A broken condition is reported, and doesn't stop the
+journey.
 
 | Line | Meaning |
 |-|-|
 | `provides C` | whatever is inside this place has C, at any depth |
 | `blocks C` | C doesn't get in from further out, as with a padded crate or an open deck |
+| `holds C for 8h` | this place has a reserve of C for whatever is inside it, which lasts that long when it's full |
 | `needs C` | this place must always have C |
 | `avoids C` | this place must never have C |
 | `needs A within 2 walls` | A must stay under one roof with this place, with at most 2 walls between them |
@@ -131,6 +134,40 @@ every move. A broken condition is reported, and doesn't stop the journey.
 A wall is any other place that encloses one of the two but not both. So a courier in the truck is
 one wall from a painting in a crate in that truck, and one in the ferry's lounge is three. Outside
 has no conditions, and isn't a roof.
+
+**Allowances.** Any `needs` or `avoids` line may end in one of these, with times written as for
+`wait`:
+
+    except 15m at a time
+    except 1h 30m in all
+    except 15m at a time and 1h 30m in all
+
+A *lapse* is an unbroken stretch in which a need isn't met. It's a *breach* if its line has no
+allowance, if it's longer than `at a time`, if it and the line's earlier lapses add up to more than
+`in all`, or if it's never restored. Otherwise it's *allowed*, and doesn't count in the report's
+last line or the exit code. So `except 0m at a time` allows only lapses of a moment.
+
+A need with any breach is listed under "Broken conditions", with all its lapses. One that has only
+allowed lapses is listed just after that:
+
+```
+Allowed lapses
+  lacemaker needs climate except 15m at a time and 1h in all (line 30)
+    12:10  hold    broken when case runs out of climate
+    12:20  move 4  restored when case enters truck, 10m later (10m in all, allowed)
+```
+
+**Holds.** A reserve may be of any condition, wanted or harmful. Like `provides`, it serves only
+what's inside, at any depth, unless it's blocked further in.
+
+- It starts full if its place has the condition at the start, and otherwise empty.
+- While the place has the condition, that passes inside, and the reserve refills minute for minute.
+  It may come from another reserve, so an inner crate refills while the outer one drains.
+- While the place doesn't, the reserve drains minute for minute, and the contents have the condition
+  until it's empty. It runs out before that minute's moves.
+- Holds change no move, custody history or ending time. After the ending time everything stays where
+  it is, and reserves go on filling and draining. What follows is reported and judged too, so a plan
+  that leaves a need depending on a reserve doesn't get the all clear.
 
 **Order.** If several moves are possible at once, the one whose A is declared first goes first. Only
 that order is rehearsed, so use `wait until` wherever the order matters.
@@ -152,12 +189,18 @@ orders in which its moves could have come.
   length. The end of a wait uses up that one step, and moves nothing.
 - Every artwork has one custody history, which is true at the start and after every move. It has one
   entry for the start, one for each move that changed what encloses the artwork, and no others.
-- Every need has a record of whether it was met, which is true at the start and after every move.
-  Each unbroken stretch in which it wasn't met counts as one breach.
+- Each reserve starts full if a `provides` reaches its place, and otherwise empty. It then fills and
+  drains minute for minute, as described above, and no move changes what's in it.
+- Every need has a record of its lapses, which is true at every instant: at the start, after every
+  move, between moves and after the last one. Each lapse is the whole of an unbroken stretch. A move
+  is given as a cause only at its own time, and a reserve only if it's around the need, is of its
+  condition and ran out just then.
+- Each lapse has the right total, and is counted as a breach exactly when the rule above says so.
 - The rehearsal ends, and only when no move or wait can go on. Those left waiting are exactly those
   with steps left, each once.
-- It counts as having gone well exactly when every script finished and no need was unmet, however
-  briefly.
+- It counts as having gone well exactly when every script finished and no lapse is a breach. Then
+  any need that was unmet, however briefly, has an allowance and was met again within it, and every
+  condition that's needed comes in the end from a `provides`.
 
 **Reading** is proved only in part.
 
@@ -167,22 +210,24 @@ orders in which its moves could have come.
 - A statement keeps all its words up to a `#` that stands alone, and isn't accepted if one of them
   begins with `#`.
 
-The rest is only tested: splitting the text into lines and words, reading steps and conditions,
-refusing two conditions that differ only in capitals, refusing other mistakes, the messages for
-them all, and accepting a good plan.
+The rest is only tested: splitting the text into lines and words, reading steps, conditions,
+allowances and holds, refusing two conditions that differ only in capitals, refusing other mistakes,
+the messages for them all, and accepting a good plan.
 
 **The command** is proved to print the whole report of the plan that it read, and to exit with 0 or
 1 by that verdict, unless it exits with 3. A plan that's refused gets 2, and no report. Reading the
 command line and the input, and when it exits with 3, are only tested.
 
-**The report's text** is where the proofs stop: putting the records into words is only tested. A
-separate, plain model rehearses random plans and writes its own report, which has to match the real
-one to the letter, so a breach, a change of custody or a stuck place that's left out is noticed.
+**The report's text** is where the proofs stop: putting the records into words is only tested, and
+so is choosing the section that a need goes in. A separate, plain model rehearses random plans,
+counts out their reserves a minute at a time and writes its own report, which has to match the real
+one to the letter, so a lapse, a change of custody or a stuck place that's left out is noticed.
 Those plans have up to seven places. For much larger ones, a script counts the report's rows.
 
 The proofs are about runs that aren't cut off and don't crash. That the program never crashes is
 only tested: indexes and arithmetic are checked at run time.
 
-There's no limit on a plan's size, but every place and need is looked at after each move. A thousand
-crated artworks take a fifth of a second, five thousand take five seconds, and twenty thousand take
-over two minutes. That's enough for a loan, though not for moving a whole collection.
+There's no limit on a plan's size, but every place, need and hold is looked at after each move. A
+thousand crated artworks take a fifth of a second, five thousand take five seconds, and twenty
+thousand take over two minutes. That's enough for a loan, though not for moving a whole collection.
+A long hold is no slower than a short one.

@@ -103,12 +103,15 @@ test "a reader that goes away ends the tool with 141" with scenarios {
 
 const loan: [u8] = embed "../examples/loan.plan"
 const loan_report: [u8] = embed "../examples/loan.out"
+const flight: [u8] = embed "../examples/flight.plan"
+const flight_report: [u8] = embed "../examples/flight.out"
 const mishap: [u8] = embed "../examples/mishap.plan"
 const mishap_report: [u8] = embed "../examples/mishap.out"
 
 test "the examples print their reports" with scenarios {
   with_tool(() => {
     expect run_command("", input: loan) == CommandResult { stdout: loan_report.utf8_lossy() }
+    expect run_command("", input: flight) == CommandResult { stdout: flight_report.utf8_lossy() }
     expect run_command("", input: mishap)
       == CommandResult { exit_code: 1, stdout: mishap_report.utf8_lossy() }
   })
@@ -129,7 +132,7 @@ test "a garbled plan is refused or rehearsed, without a panic" (
   line_slips: List<(u8, u8)>,
   word_slip: (u16, u16)?,
 ) {
-  var lines = loan.utf8_lossy().lines().map(line => "{line}")
+  var lines = each(loan, flight).utf8_lossy().lines().map(line => "{line}")
   for (to, from) in line_slips { lines[Int(to) % lines.size] = lines[Int(from) % lines.size] }
   var words = lines.join(" \n ").split(' ').map(word => "{word}")
   if word_slip is some((to, from)) { words[Int(to) % words.size] = words[Int(from) % words.size] }
