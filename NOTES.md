@@ -1,7 +1,7 @@
 # Notes
 
 ## Open questions about the spec
-None.
+- What should happen to a place that comes to `wait until 6:00` after 6:00? The ticket says that the wait ends at exactly 6:00, but then the clock would run back, against rule 7. So for now the wait ends at once, and the script carries on from the time that it got there. Being late isn't reported, and doesn't cost the all clear. Should it?
 
 ## Rules that must always hold
 1. No artwork is ever duplicated or lost: everything is in exactly one place, and never inside itself.
@@ -16,7 +16,8 @@ None.
 10. A plan is never rehearsed if two of its conditions differ only in capitals, in any alphabet.
 11. A plan is never rehearsed if it declares no place.
 12. Holds change no move, custody history or ending time.
-13. A plan with no allowance and no hold gets the report and exit code that it got before there were any, and as fast.
+13. A plan with no allowance, hold or wait for a set time gets the report and exit code that it got before there were any, and as fast.
+14. Nobody gets past `wait until 6:00` before 6:00, and likewise for any other time.
 
 ## Other rules
 - A plan with any mistake isn't rehearsed. Every faulty line is reported, with its number. "The plan has no places" has no number, and is said only if no line is faulty.
@@ -30,7 +31,7 @@ None.
 - A place can't name itself as its partner or companion, or have two `provides`, `blocks` or `holds` lines for one condition.
 - A plan is UTF-8, and its statements can't hold control characters other than tabs. Lines may end in LF, CR LF, CR or any of Unicode's other line breaks, and so does a comment.
 - Any kind of space separates words, including a no-break one.
-- A plan is refused if its waits and holds add up to more than 2^63 - 1 minutes. An allowance doesn't count toward that, but each of its times has the same limit.
+- A plan is refused if its waits and holds add up to more than 2^63 - 1 minutes. `wait until 6:00` counts as `wait 6h` does, however little of it is left to wait. An allowance doesn't count, but each of its times has the same limit.
 - A place doesn't get a condition that it provides or holds itself.
 - A reserve fills and drains whether or not anything is inside. Opening a place leaves its reserve as it is, but what's set down beside it is no longer served.
 - A `hold` row names the nearest place around the need that holds the condition, since that one's reserve is the last to run out.
