@@ -20,6 +20,13 @@ test "a plan comes from a file or from standard input" with scenarios {
   })
 }
 
+test "the help says that 1 means a breach, since an allowed lapse gets 0" with scenarios {
+  with_tool(() => {
+    help = run_command("--help").stdout
+    expect help.contains("with 1 if there was a breach") and not help.contains("broken")
+  })
+}
+
 test "anyone left waiting makes the exit code 1" with scenarios {
   with_tool(() => {
     expect run_command("", input: loading + "  release case\n") == CommandResult {
