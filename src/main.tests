@@ -583,3 +583,185 @@ test "an empty reserve fills from the one around it" with scenarios {
     expect run_command("", input: plan) == CommandResult { exit_code: 1, stdout }
   })
 }
+
+test "a ferry sails at its time, and its script carries on from then" with scenarios {
+  plan = """
+    site calais
+      release ferry
+    site dover
+      admit ferry
+    vehicle ferry in calais
+      admit truck
+      wait until 6:00
+      leave calais
+      wait 1h 30m
+      enter dover
+    vehicle truck in calais
+      wait 4h 20m
+      enter ferry
+    artwork painting in truck
+    """
+  stdout = """
+    Moves
+      4:20  move 1  truck enters ferry
+      6:00  move 2  ferry leaves calais
+      7:30  move 3  ferry enters dover
+
+    Custody of painting
+      0:00  start   in truck in calais
+      4:20  move 1  in truck in ferry in calais
+      6:00  move 2  in truck in ferry
+      7:30  move 3  in truck in ferry in dover
+
+    3 moves, ending at 7:30: no breaches, nobody left waiting.
+
+    """
+  with_tool(() => {
+    expect run_command("", input: plan) == CommandResult { exit_code: 0, stdout }
+  })
+}
+
+test "a time may be on a later day, and counts toward the ending time" with scenarios {
+  plan = """
+    site museum
+      wait until 09:00
+      admit truck
+      wait until 33:00
+      release truck
+    vehicle truck
+      wait 7h
+      enter museum
+      leave museum
+      wait until 37:10
+    """
+  stdout = """
+    Moves
+       9:00  move 1  truck enters museum
+      33:00  move 2  truck leaves museum
+
+    2 moves, ending at 37:10: no breaches, nobody left waiting.
+
+    """
+  with_tool(() => {
+    expect run_command("", input: plan) == CommandResult { exit_code: 0, stdout }
+  })
+}
+
+test "waits that end at one time leave a tie to the order of declaration" with scenarios {
+  plan = """
+    vehicle lift
+      wait until 0:00
+      admit anyone
+      admit anyone
+      admit anyone
+    person anna
+      wait until 2:00
+      enter lift
+    person ben
+      wait 2h
+      wait until 2:00
+      enter lift
+    person cleo
+      wait until 1:59
+      enter lift
+    """
+  stdout = """
+    Moves
+      1:59  move 1  cleo enters lift
+      2:00  move 2  anna enters lift
+      2:00  move 3  ben enters lift
+
+    3 moves, ending at 2:00: no breaches, nobody left waiting.
+
+    """
+  with_tool(() => {
+    expect run_command("", input: plan) == CommandResult { exit_code: 0, stdout }
+  })
+}
+
+test "a reserve drains during a wait until a time" with scenarios {
+  plan = """
+    condition climate
+    site terminal
+      provides climate
+      release case
+    vehicle plane
+      provides climate
+      wait until 4:10
+      admit case
+    crate case in terminal
+      holds climate for 3h
+      wait until 1:00
+      leave terminal
+      enter plane
+    artwork painting in case
+      needs climate except 15m at a time
+    """
+  stdout = """
+    Moves
+      1:00  move 1  case leaves terminal
+      4:10  move 2  case enters plane
+
+    Custody of painting
+      0:00  start   in case in terminal
+      1:00  move 1  in case
+      4:10  move 2  in case in plane
+
+    Allowed lapses
+      painting needs climate except 15m at a time (line 15)
+        4:00  hold    broken when case runs out of climate
+        4:10  move 2  restored when case enters plane, 10m later (10m in all, allowed)
+
+    2 moves, ending at 4:10: no breaches, nobody left waiting.
+
+    """
+  with_tool(() => {
+    expect run_command("", input: plan) == CommandResult { exit_code: 0, stdout }
+  })
+}
+
+test "a place can be named like a time" with scenarios {
+  plan = """
+    vehicle truck
+      admit 9:30
+      wait until 9:30 in truck
+      wait until 9:30
+      admit anna
+    crate 9:30
+      wait 5m
+      enter truck
+    person anna
+      wait until 9:30 in truck
+      enter truck
+      leave truck
+    """
+  stdout = """
+    Moves
+      0:05  move 1  9:30 enters truck
+      9:30  move 2  anna enters truck
+
+    Left waiting
+      anna is stuck at `leave truck` (line 12)
+        truck has nothing more to do
+
+    2 moves, ending at 9:30: no breaches, 1 left waiting.
+
+    """
+  with_tool(() => {
+    expect run_command("", input: plan) == CommandResult { exit_code: 1, stdout }
+  })
+}
+
+test "a time that's miswritten, or takes the waits over their limit, is refused" with scenarios {
+  forms = "`wait until NAME in PLACE`, `wait until NAME not in PLACE`, or a time that the clock can count, as in `wait until 6:00`"
+  with_tool(() => {
+    expect run_command("", input: "site dock\n  wait until 6:59\n  wait until 6:60\n")
+      == refusal("line 3: expected {forms}")
+    expect run_command("", input: "site dock\n  wait until 6:5\n")
+      == refusal("line 2: expected {forms}")
+    expect run_command(
+      "",
+      input: "site dock\n  wait until 153722867280912930:07\nvehicle truck\n  wait 1m\n",
+    ) == refusal("line 4: the waits add up to more than the clock can count")
+  })
+}

@@ -334,7 +334,7 @@ fn Parser.read_action(edit self, verb: Str, words: [Str]) -> Action {
       ["to", name] = words else fail expected("`yield to NAME` or `yield to anyone`")
       :yield_to(@partner(name))
     }
-    "wait" if words.first() == "until" => :wait_until(@read_cue(words[1..]))
+    "wait" if words.first() == "until" => @read_wait_until(words[1..])
     "wait" => :wait(@read_wait(words))
     else => fail BadLine { message: "no statement begins with `{verb}`" }
   }
@@ -343,8 +343,22 @@ fn Parser.read_action(edit self, verb: Str, words: [Str]) -> Action {
 fn Parser.read_wait(edit self, words: [Str]) -> Minutes {
   length = minutes.parse(words)
     else fail expected("`wait until …`, or a time that the clock can count, as in `wait 1d 2h 30m`")
-  @count_time(length, if @plan.holds.is_empty() { "waits" } else { "waits and holds" })
+  @count_wait(length)
   length
+}
+
+// A time is one word and a cue is several, so a place can still be named `9:30`.
+fn Parser.read_wait_until(edit self, words: [Str]) -> Action {
+  if words is [word] and minutes.parse_clock(word) is some(time) {
+    @count_wait(time)
+    return :wait_until_time(time)
+  }
+
+  :wait_until(@read_cue(words))
+}
+
+fn Parser.count_wait(edit self, length: Minutes) {
+  @count_time(length, if @plan.holds.is_empty() { "waits" } else { "waits and holds" })
 }
 
 fn Parser.count_time(edit self, length: Minutes, counted: Str) {
@@ -356,7 +370,9 @@ fn Parser.read_cue(self, words: [Str]) -> Cue {
   (inner, outer, is_inside) = match words {
     [name, "in", place] => (name, place, true)
     [name, "not", "in", place] => (name, place, false)
-    else => fail expected("`wait until NAME in PLACE` or `wait until NAME not in PLACE`")
+    else => fail expected(
+      "`wait until NAME in PLACE`, `wait until NAME not in PLACE`, or a time that the clock can count, as in `wait until 6:00`"
+    )
   }
 
   if inner == outer { fail BadLine { message: "`{inner}` is never inside itself" } }

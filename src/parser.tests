@@ -142,14 +142,35 @@ test "the lines under a repeated or nameless declaration aren't taken for anothe
   expect mistakes_in("crate\nwait 1m") == ["1: expected `crate NAME` or `crate NAME in PLACE`"]
 }
 
+const until_forms = "`wait until NAME in PLACE`, `wait until NAME not in PLACE`, or a time that the clock can count, as in `wait until 6:00`"
+
 test "a faulty wait is refused" {
   expect mistakes_in("crate a\nwait 5")
     == ["2: expected `wait until …`, or a time that the clock can count, as in `wait 1d 2h 30m`"]
-  expect mistakes_in("crate a\nwait until a")
-    == ["2: expected `wait until NAME in PLACE` or `wait until NAME not in PLACE`"]
+  expect mistakes_in("crate a\nwait until a") == ["2: expected {until_forms}"]
   expect mistakes_in("crate a\nwait until a in a") == ["2: `a` is never inside itself"]
   expect mistakes_in("crate a\nwait 9223372036854775807m\ncrate b\nwait 1m")
     == ["4: the waits add up to more than the clock can count"]
+}
+
+test "a wait may give its time, and a time can still be a name" {
+  plan = parse("crate 9:30\ncrate a\nwait until 9:30\nwait until 9:30 not in a")
+  expect actions(plan.parties[1])
+    == [:wait_until_time(570), :wait_until(Cue { inner: 0, outer: 1, is_inside: false })]
+}
+
+test "any other form of time is refused" {
+  time = each("", "6", "6:5", "6:60", "6h", "6 :00", "6:00 pm", "6:00 in", "153722867280912930:08")
+  expect mistakes_in("crate a\nwait until {time}") == ["2: expected {until_forms}"]
+}
+
+test "a wait until a time counts in full toward the limit on waits and holds" {
+  top = "condition dry\ncrate a\nwait until 153722867280912930:06"
+  expect mistakes_in("{top}\n{each("wait 1m", "wait until 0:01", "holds dry for 1m")}") == []
+  expect mistakes_in("{top}\n{each("wait 2m", "wait until 0:02")}")
+    == ["4: the waits add up to more than the clock can count"]
+  expect mistakes_in("{top}\nholds dry for 1m\nwait until 0:01")
+    == ["5: the waits and holds add up to more than the clock can count"]
 }
 
 test "a misspelled or contradictory condition is refused" {
@@ -339,6 +360,9 @@ const faulty_lines: List<Text> = [
   "yield to t0 t1",
   "wait",
   "wait 5m t0",
+  "wait 6:00",
+  "wait until 6:60",
+  "wait until 6:00 t0",
   "wait until t0 on t1",
   "wait until t0 in t1 t1",
   "wait until t0 not on t1",

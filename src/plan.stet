@@ -22,6 +22,7 @@ pub type Action =
   | yield_to(Partner)
   | wait(Minutes)
   | wait_until(Cue)
+  | wait_until_time(Minutes)
 
 // A line of the plan, for the report to quote.
 pub data Source { line: Int, text: Text }

@@ -217,7 +217,7 @@ spec fn has_kept_to_script(plan: Plan, moves: [Move], stage: Stage, place: Place
   script = plan.parties[place].script
   if stage.steps_done[place] > script.size { return false }
   done = script[..stage.steps_done[place]]
-  halves = done.filter(step => step.action is not :wait(_) | :wait_until(_))
+  halves = done.filter(step => step.action is not :wait(_) | :wait_until(_) | :wait_until_time(_))
   own = moves.filter(move => move.actor == place or move.partner == place)
   stage.step_began[place] >= done.sum(step => if step.action is :wait(length) { length } else { 0 })
     and own.size == halves.size
@@ -232,7 +232,7 @@ spec fn is_half_of(action: Action, place: Place, move: Move) -> Bool {
     :admit(to) => move.verb == :enters and is_given(to, place, move)
     :release(to) => move.verb == :leaves and is_given(to, place, move)
     :yield_to(to) => move.verb == :opens and is_given(to, place, move)
-    :wait(_) | :wait_until(_) => false
+    :wait(_) | :wait_until(_) | :wait_until_time(_) => false
   }
 }
 

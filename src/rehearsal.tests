@@ -77,6 +77,25 @@ test "waits that end together leave a tie to the order of declaration" {
   ) == ["a enters s"]
 }
 
+test "a wait until a time ends then, whatever came before it" {
+  drive = each("0m", "5h 59m", "6h")
+  lines = "crate a; wait {drive}; wait until 6:00; enter b; wait 5m; leave b"
+  expect times_of("{lines}; vehicle b; admit a; release a") == [360, 365]
+}
+
+test "whoever comes late to a time goes on at once, and the clock doesn't run back" {
+  lines = "crate a; enter b; wait until 6:00; wait 90m; leave b; wait until 1:00"
+  outcome = rehearse(read("{lines}; vehicle b; wait 7h; admit a; release a"))
+  expect outcome.journal.times == [0, 420, 510]
+  expect outcome.ending.now == 510 and outcome.went_well()
+}
+
+test "a wait until a time ends before that minute's moves, even for a latecomer" {
+  time = each("1:00", "2:00")
+  lines = "site s; admit anyone; crate a; wait 2h; wait until {time}; enter s"
+  expect moves_of("{lines}; crate b; wait 2h; enter s") == ["a enters s"]
+}
+
 test "a cue counts any depth, and may be that something has gone" {
   lines = """
     person p; wait until a in b; enter s; wait until a not in b; leave s
@@ -95,8 +114,8 @@ test "a cue is noticed even if the next move undoes it" {
 }
 
 test "the clock can run to its very end" {
-  expect times_of("crate a; wait 9223372036854775807m; enter b; vehicle b; admit a")
-    == [Int.max_value()]
+  wait = each("wait 9223372036854775807m", "wait until 153722867280912930:07")
+  expect times_of("crate a; {wait}; enter b; vehicle b; admit a") == [Int.max_value()]
 }
 
 fn value_at<T: Equal + Copy>(timeline: Timeline<T>, move: Int) -> T {

@@ -155,7 +155,8 @@ fn obstacle(plan: Plan, stage: Stage, place: Place, step: Step) -> Text {
       :anyone => "nobody within reach is asking"
     }
     :wait_until(cue) => position(plan, stage, cue.inner)
-    :wait(_) => panic("a rehearsal doesn't end while the clock is being waited for")
+    :wait(_) | :wait_until_time(_) =>
+      panic("a rehearsal doesn't end while the clock is being waited for")
   }
 }
 

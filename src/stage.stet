@@ -104,7 +104,7 @@ pub fn requested_move(actor: Place, action: Action) -> Move? {
     :enter(partner) => Move { actor, verb: :enters, partner }
     :leave(partner) => Move { actor, verb: :leaves, partner }
     :open(partner) => Move { actor, verb: :opens, partner }
-    :admit(_) | :release(_) | :yield_to(_) | :wait(_) | :wait_until(_) => none
+    :admit(_) | :release(_) | :yield_to(_) | :wait(_) | :wait_until(_) | :wait_until_time(_) => none
   }
 }
 
@@ -147,10 +147,11 @@ fn Stage.next_move(self, plan: Plan) -> Move? {
 }
 
 // When a place's wait is over, as things stand. It's none if the place isn't waiting, or if its cue
-// hasn't come.
+// hasn't come. The clock can't run back, so a wait for a time that has gone by is over at once.
 pub spec fn Stage.waits_till(self, plan: Plan, place: Int) -> Int? {
   match try @ready_for(plan, place) {
     :wait(length) => (try @step_began.get(place)) + length
+    :wait_until_time(time) => max(time, try @step_began.get(place))
     :wait_until(cue) if @nest.around(cue.inner).has(cue.outer) == cue.is_inside => @now
     else => none
   }
@@ -161,6 +162,7 @@ fn Stage.wait_end_time(self, plan: Plan, place: Place) -> Minutes? {
 
   match try @next_action(plan, place) {
     :wait(length) => @step_began[place] + length
+    :wait_until_time(time) => max(time, @step_began[place])
     :wait_until(cue) if @nest.enclosing(cue.inner).has(cue.outer) == cue.is_inside => @now
     else => none
   }
