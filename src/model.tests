@@ -136,6 +136,10 @@ fn number(text: Str) -> Int {
   text.trim_suffix("m").to_int() else panic("plans use only minutes")
 }
 
+fn read_clock(text: Str) -> Int {
+  60 * number(text[..text.size - 3]) + number(text[text.size - 2..])
+}
+
 fn World.snapshot(self, time: Int, occasion: Str, move: Str) -> Snapshot {
   var needs_met = List<Bool>()
   for thing in @things {
@@ -161,9 +165,14 @@ fn Thing.finish_step(edit self) {
   @waited = 0
 }
 
-fn World.is_wait_over(self, thing: Thing) -> Bool {
+fn Thing.is_watching_clock(self) -> Bool {
+  @step().words().list() is ["wait", _] | ["wait", "until", _]
+}
+
+fn World.is_wait_over(self, thing: Thing, time: Int) -> Bool {
   match thing.step().words().list() {
     ["wait", length] => thing.waited >= number(length)
+    ["wait", "until", due] => time >= read_clock(due)
     ["wait", _, inner, "in", outer] => @things[@at(inner)].address.has(outer)
     ["wait", _, inner, "not", "in", outer] => not @things[@at(inner)].address.has(outer)
     else => false
@@ -198,12 +207,12 @@ fn play(edit world: World) -> Outcome {
   var time = 0, move_count = 0
   var snapshots: List<Snapshot> = [world.snapshot(0, "start", "")]
   loop {
-    if world.things.find_where(thing => world.is_wait_over(thing)) is some(at) {
+    if world.things.find_where(thing => world.is_wait_over(thing, time)) is some(at) {
       world.things[at].finish_step()
     } else if world.make_a_move() is some(move) {
       move_count += 1
       snapshots.push(world.snapshot(time, "move {move_count}", move))
-    } else if world.things.any(thing => thing.step().words().list() is ["wait", _]) {
+    } else if world.things.any(thing => thing.is_watching_clock()) {
       time += 1
       for edit thing in world.things { thing.waited += 1 }
       _ = world.tick(time, edit snapshots)
@@ -456,12 +465,23 @@ pub fn random_world(seed: Int) -> World {
   if rng.chance(0.3) { _ = world.things[rng.below(count)].script.pop() }
   if rng.chance(0.6) { world.add_holds(edit rng) }
   if rng.chance(0.6) { world.add_allowances(edit rng) }
+  if rng.chance(0.5) { world.add_set_times(edit rng) }
   world
 }
 
 // Short lengths make ties, and long ones take the report's times into hours and days.
 fn random_length(edit rng: random.Rng) -> Int {
   rng.below(if rng.chance(0.1) { 1600 } else { 4 })
+}
+
+// The times are in no order, so places come to them early, on the minute and late.
+fn World.add_set_times(edit self, edit rng: random.Rng) {
+  for edit thing in @things {
+    for _ in 0..rng.below(3) {
+      time = random_length(edit rng) + random_length(edit rng)
+      thing.script.insert(rng.below(thing.script.size + 1), "wait until {clock(time)}")
+    }
+  }
 }
 
 fn World.add_allowances(edit self, edit rng: random.Rng) {
