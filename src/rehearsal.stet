@@ -253,6 +253,10 @@ pub fn rehearse(plan: Plan) -> Rehearsal {
     has_kept_to_script(plan, result.journal.moves, result.ending, place)
   }
 
+  // Nobody gets past `wait until 6:00` before 6:00, at any point in the rehearsal.
+  claim every turn in result.history.turns { turn.before.has_nobody_early(plan) }
+  claim result.ending.has_nobody_early(plan)
+
   // The journal covers the whole journey, every need and every artwork.
   claim result.journal.nests[0].holders == plan.start.holders
   claim result.journal.nests[result.journal.moves.size].holders == result.ending.nest.holders
@@ -294,6 +298,8 @@ pub fn rehearse(plan: Plan) -> Rehearsal {
       has_kept_to_script(plan, journal.moves, stage, place)
     }
 
+    invariant every turn in history.turns { turn.before.has_nobody_early(plan) }
+    invariant stage.has_nobody_early(plan)
     invariant stage.is_on_time(plan) and journal.times[journal.moves.size] <= stage.now
     invariant journal.nests[journal.moves.size].holders == stage.nest.holders
     decreases stage.steps_left(plan)

@@ -191,6 +191,17 @@ pub spec fn Stage.is_on_time(self, plan: Plan) -> Bool {
   }
 }
 
+// No place has got past a wait for a time that's still to come.
+pub spec fn Stage.has_nobody_early(self, plan: Plan) -> Bool {
+  every place, party in plan.parties {
+    every at, step in party.script {
+      if step.action is :wait_until_time(time) and time > @now {
+        @steps_done.get(place) is some(done) and done <= at
+      }
+    }
+  }
+}
+
 // The rule of order. Waits that are over end before anything moves, so no cue is too brief to be
 // noticed. Of the moves that are agreed, the one whose actor is declared first goes first. The
 // clock runs on only when nothing can move, and only as far as the end of the next wait.
