@@ -148,8 +148,6 @@ fn Journal.record(edit self, plan: Plan, move: Move, time: Minutes, nest: Nest) 
           and @inspections[done].log.is_cut_from(before[done].log, time)
       }
 
-      invariant every rest in at..before.size { identical(@inspections[rest], before[rest]) }
-
       @inspections[at].log.forget_after(time)
     }
   }
@@ -158,6 +156,7 @@ fn Journal.record(edit self, plan: Plan, move: Move, time: Minutes, nest: Nest) 
   prove every at in 0..cut.size {
     cut[at].need == before[at].need and cut[at].log.is_cut_from(before[at].log, time)
   } by {
+    // Without holds, no log looks ahead, so there was nothing to cut.
     inspection.nothing_is_ahead(before[at], plan, @times, @nests, @forecasts, time)
   }
 
@@ -167,6 +166,7 @@ fn Journal.record(edit self, plan: Plan, move: Move, time: Minutes, nest: Nest) 
     @inspections[at].look(plan, nest, @reserves, @times.size, time)
   }
 
+  // A log that was true, and is cut and then continued from this move, is still true.
   prove every at, after in @inspections {
     after.need == before[at].need
       and after.is_true_to(plan, @times + [time], @nests + [nest], @forecasts + [@reserves])
