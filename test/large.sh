@@ -108,3 +108,16 @@ awk 'BEGIN {
 expect_summary 1 '120,000 moves, ending at 3000:00: 1 breach, nobody left waiting.'
 expect_lines 60000 'broken when case runs out of cool$'
 expect_lines 59999 ' in all, allowed)$'
+
+# A courier keeps to a timetable of 60,000 hours, and is late for every second time in it.
+awk 'BEGIN {
+  print "site store"
+  for (i = 0; i < 60000; i++) print "admit anna\nrelease anna"
+  print "person anna"
+  for (i = 0; i < 60000; i++) {
+    print "wait until " i ":30\nenter store\nwait until " i ":00\nwait 5m\nleave store"
+  }
+}' > plan
+expect_summary 0 '120,000 moves, ending at 59999:35: no breaches, nobody left waiting.'
+expect_lines 60000 ':30  move [0-9]*  *anna enters store$'
+expect_lines 60000 ':35  move [0-9]*  *anna leaves store$'
