@@ -111,8 +111,13 @@ from the start.
 | Step | Waits until |
 |-|-|
 | `wait 1d 2h 30m` | that long after the step is reached. Any of the units may be left out |
+| `wait until 6:00` | that time, as the report gives it |
 | `wait until A in B` | A is inside B, at any depth |
 | `wait until A not in B` | it isn't |
+
+A set time isn't a time of day, so `37:10` is on the second day. It's one word: one or more digits, a
+colon, and two digits from `00` to `59`. A place that comes to the step after its time goes on at
+once, so a ferry that's still loading at 6:00 sails late, and that isn't a breach.
 
 `wait until` notices even a brief cue, which needn't still hold when the step after it is taken.
 
@@ -187,6 +192,8 @@ orders in which its moves could have come.
   recorded move, and the place was a party to no other move.
 - The clock never runs back, and runs on only when nothing can move. A timed wait lasts exactly its
   length. The end of a wait uses up that one step, and moves nothing.
+- Nobody gets past a wait for a set time before that time. The wait ends exactly then, or at once for
+  a place that comes to it later.
 - Every artwork has one custody history, which is true at the start and after every move. It has one
   entry for the start, one for each move that changed what encloses the artwork, and no others.
 - Each reserve starts full if a `provides` reaches its place, and otherwise empty. It then fills and
@@ -210,9 +217,9 @@ orders in which its moves could have come.
 - A statement keeps all its words up to a `#` that stands alone, and isn't accepted if one of them
   begins with `#`.
 
-The rest is only tested: splitting the text into lines and words, reading steps, conditions,
-allowances and holds, refusing two conditions that differ only in capitals, refusing other mistakes,
-the messages for them all, and accepting a good plan.
+The rest is only tested: splitting the text into lines and words, reading steps and their times,
+conditions, allowances and holds, refusing two conditions that differ only in capitals, refusing
+other mistakes, the messages for them all, and accepting a good plan.
 
 **The command** is proved to print the whole report of the plan that it read, and to exit with 0 or
 1 by that verdict, unless it exits with 3. A plan that's refused gets 2, and no report. Reading the
