@@ -182,48 +182,52 @@ that order is rehearsed, so use `wait until` wherever the order matters.
 These are proved of the rehearsal of any plan, once it has been read. They say nothing of the other
 orders in which its moves could have come.
 
-- Nothing is duplicated or lost. Every place has one holder or is outside, and none is inside itself.
+- Nothing is duplicated or lost. Every place is outside or directly in one other, and none is inside
+  itself.
 - Entering or leaving carries all that's inside, packed as it was, and moves nothing else. Opening
   takes away just that one layer.
-- A move is made only when both sides are at matching steps and within reach, and it uses up both.
-  Waits that are over end first, and a tie between moves goes to whoever is declared first.
+- A move is made only when both sides are at matching steps and within reach, and it uses up both
+  steps. Waits that are over end before anything moves. If several moves are possible, the first is
+  the one whose entering, leaving or opening place is declared first.
 - The record of moves has every move that was made and no other, in order, each with its true time.
-- No step is skipped. Each step that a place got past was a wait that ended, or its half of a
-  recorded move, and the place was a party to no other move.
-- The clock never runs back, and runs on only when nothing can move. A timed wait lasts exactly its
-  length. The end of a wait uses up that one step, and moves nothing.
-- Nobody gets past a wait for a set time before that time. The wait ends exactly then, or at once for
-  a place that comes to it later.
+- No step is skipped. A place gets past a step only when its wait ends or its move is made, and it
+  takes part in no move that its script doesn't call for.
+- The clock never runs back, and runs on only when nothing can move. A wait such as `wait 2h` lasts
+  exactly that long. The end of a wait uses up that one step, and moves nothing.
+- Nobody gets past `wait until 6:00` before 6:00, and likewise for any other time. The wait ends
+  exactly then, or at once for a place that comes to it late.
 - Every artwork has one custody history, which is true at the start and after every move. It has one
   entry for the start, one for each move that changed what encloses the artwork, and no others.
 - Each reserve starts full if a `provides` reaches its place, and otherwise empty. It then fills and
   drains minute for minute, as described above, and no move changes what's in it.
 - Every need has a record of its lapses, which is true at every instant: at the start, after every
-  move, between moves and after the last one. Each lapse is the whole of an unbroken stretch. A move
-  is given as a cause only at its own time, and a reserve only if it's around the need, is of its
-  condition and ran out just then.
+  move, between moves and after the last one. Each lapse is the whole of an unbroken stretch.
+- When a need is broken or restored, the cause that's recorded happened just then: the start, a move,
+  or an enclosing place running out of that condition.
 - Each lapse has the right total, and is counted as a breach exactly when the rule above says so.
 - The rehearsal ends, and only when no move or wait can go on. Those left waiting are exactly those
   with steps left, each once.
-- It counts as having gone well exactly when every script finished and no lapse is a breach. Then
-  any need that was unmet, however briefly, has an allowance and was met again within it, and every
-  condition that's needed comes in the end from a `provides`.
+- A plan gets the all clear exactly when every script finished and no lapse is a breach. Then any
+  need that was unmet, however briefly, has an allowance and was met again within it, and every
+  condition that's needed comes in the end from a `provides`, not just from a reserve. The all clear
+  doesn't mean that set times were kept, since being late isn't checked.
 
 **Reading** is proved only in part.
 
-- If a plan's lines are accepted, its places are just those that they declare, each with the kind,
-  name and starting holder of its line. The number that's looked up for a name is that place's.
-- A plan that's accepted has at least one place.
+- An accepted plan has just the places that its lines declare, and at least one. Each has the kind
+  and name that its line gives, and starts where that line says.
 - A statement keeps all its words up to a `#` that stands alone, and isn't accepted if one of them
   begins with `#`.
 
-The rest is only tested: splitting the text into lines and words, reading steps and their times,
-conditions, allowances and holds, refusing two conditions that differ only in capitals, refusing
-other mistakes, the messages for them all, and accepting a good plan.
+The rest of reading is only tested. That includes splitting the text into lines and words, and
+reading each step, time, condition, need, allowance and hold, with the places that it's about. It
+also includes accepting a good plan, refusing other mistakes, such as two conditions that differ only
+in capitals, and the messages for them.
 
-**The command** is proved to print the whole report of the plan that it read, and to exit with 0 or
-1 by that verdict, unless it exits with 3. A plan that's refused gets 2, and no report. Reading the
-command line and the input, and when it exits with 3, are only tested.
+**The command** is proved to print the whole report of the plan that it read, and to exit with 0 for
+the all clear and 1 otherwise, unless it exits with 3. A plan that's refused gets 2, and no report.
+Reading the command line and the input is only tested, and so is keeping 3 for a report that can't
+be written.
 
 **The report's text** is where the proofs stop: putting the records into words is only tested, and
 so is choosing the section that a need goes in. A separate, plain model rehearses random plans,
