@@ -765,3 +765,122 @@ test "a time that's miswritten, or takes the waits over their limit, is refused"
     ) == refusal("line 4: the waits add up to more than the clock can count")
   })
 }
+
+test "a time that has gone by can't pass a night outside off as a moment" with scenarios {
+  plan = """
+    condition cool
+    site store
+      provides cool
+      release bust
+      admit bust
+    artwork bust in store
+      needs cool except 15m at a time
+      wait 20h
+      leave store
+      wait until 6:00
+      enter store
+    """
+  stdout = """
+    Moves
+      20:00  move 1  bust leaves store
+      20:00  move 2  bust enters store
+
+    Custody of bust
+       0:00  start   in store
+      20:00  move 1  outside
+      20:00  move 2  in store
+
+    Allowed lapses
+      bust needs cool except 15m at a time (line 7)
+        20:00  move 1  broken when bust leaves store
+        20:00  move 2  restored when bust enters store, a moment later (a moment in all, allowed)
+
+    Missed times
+      bust comes to `wait until 6:00` (line 10) at 20:00, 14h late
+
+    2 moves, ending at 20:00: no breaches, 1 missed time, nobody left waiting.
+
+    """
+  with_tool(() => {
+    expect run_command("", input: plan) == CommandResult { exit_code: 1, stdout }
+  })
+}
+
+test "missed times are listed by line, and not in the order that they were missed" with scenarios {
+  plan = """
+    site calais
+      release ferry
+    vehicle ferry in calais
+      admit truck
+      wait until 06:00 # sailing
+      leave calais
+    vehicle truck in calais
+      wait 2h 1m
+      wait until 2:00
+      wait until 31:30
+      enter ferry
+      leave ferry
+      wait until 1:00
+    """
+  stdout = """
+    Moves
+      31:30  move 1  truck enters ferry
+      31:30  move 2  ferry leaves calais
+
+    Missed times
+      ferry comes to `wait until 06:00` (line 5) at 31:30, 1d 1h 30m late
+      truck comes to `wait until 2:00` (line 9) at 2:01, 1m late
+
+    Left waiting
+      truck is stuck at `leave ferry` (line 12)
+        ferry has nothing more to do
+
+    2 moves, ending at 31:30: no breaches, 2 missed times, 1 left waiting.
+
+    """
+  with_tool(() => {
+    expect run_command("", input: plan) == CommandResult { exit_code: 1, stdout }
+  })
+}
+
+test "one place can miss several times in a row" with scenarios {
+  plan = """
+    person anna
+      wait until 8:00
+      wait until 7:15
+      wait until 0:00
+    """
+  stdout = """
+    Missed times
+      anna comes to `wait until 7:15` (line 3) at 8:00, 45m late
+      anna comes to `wait until 0:00` (line 4) at 8:00, 8h late
+
+    0 moves, ending at 8:00: no breaches, 2 missed times, nobody left waiting.
+
+    """
+  with_tool(() => {
+    expect run_command("", input: plan) == CommandResult { exit_code: 1, stdout }
+  })
+}
+
+test "coming exactly on time misses nothing, and nor does a delay after the step" with scenarios {
+  plan = """
+    site museum
+      wait until 9:00
+      admit truck
+    vehicle truck
+      wait 10h
+      wait until 10:00
+      enter museum
+    """
+  stdout = """
+    Moves
+      10:00  move 1  truck enters museum
+
+    1 move, ending at 10:00: no breaches, nobody left waiting.
+
+    """
+  with_tool(() => {
+    expect run_command("", input: plan) == CommandResult { exit_code: 0, stdout }
+  })
+}
