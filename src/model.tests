@@ -12,7 +12,10 @@ data Thing {
   reserves: Map<Text, Int> = Map(),  // What's left of each condition that it holds.
 }
 
-pub type World { things: List<Thing> }
+// A thing as it was on coming to a set time too late.
+data Latecomer { thing: Thing, time: Int, late_by: Int }
+
+pub type World { things: List<Thing>, latecomers: List<Latecomer> = [] }
 
 // How things stand at the start, just after a move, or when any reserve has just run out.
 pub data Snapshot {
@@ -208,6 +211,11 @@ fn play(edit world: World) -> Outcome {
   var snapshots: List<Snapshot> = [world.snapshot(0, "start", "")]
   loop {
     if world.things.find_where(thing => world.is_wait_over(thing, time)) is some(at) {
+      thing = world.things[at]
+      if thing.step().words().list() is ["wait", "until", due] and time > read_clock(due) {
+        world.latecomers.push(Latecomer { thing, time, late_by: time - read_clock(due) })
+      }
+
       world.things[at].finish_step()
     } else if world.make_a_move() is some(move) {
       move_count += 1
@@ -244,7 +252,7 @@ fn World.last_line(self, at: Int) -> Int {
   2 + @things[..at + 1].sum(thing => 1 + thing.traits.size + thing.script.size)
 }
 
-// All that the command should print, worked out from the snapshots alone.
+// All that the command should print.
 pub fn World.report(self) -> Text {
   var ending = copy self
   outcome = play(edit ending)
@@ -274,7 +282,8 @@ pub fn World.report(self) -> Text {
   }
 
   lines += section("Broken conditions", broken) + section("Allowed lapses", allowed)
-  lines += section("Left waiting", stuck)
+  missed = ending.latecomers.sorted_by(late => @step_line(late.thing)).map(late => @tell_of(late))
+  lines += section("Missed times", missed) + section("Left waiting", stuck)
   made = if moves.size == 1 { "1 move" } else { "{moves.size} moves" }
   harm = match breach_count {
     0 => "no breaches"
@@ -282,8 +291,16 @@ pub fn World.report(self) -> Text {
     else => "{breach_count} breaches"
   }
 
+  lateness = match missed.size {
+    0 => ""
+    1 => ", 1 missed time"
+    else => ", {missed.size} missed times"
+  }
+
   left = if stuck.is_empty() { "nobody" } else { "{outcome.waiting.size}" }
-  lines.push("{made}, ending at {clock(outcome.end_time)}: {harm}, {left} left waiting.\n")
+  lines.push(
+    "{made}, ending at {clock(outcome.end_time)}: {harm}{lateness}, {left} left waiting.\n"
+  )
   lines.join("\n")
 }
 
@@ -378,9 +395,16 @@ fn delay(length: Int) -> Text {
   if length == 0 { "a moment" } else { parts.filter(part => not part.starts_with("0")).join(" ") }
 }
 
-// These two are called on the world as it began, whose scripts still have all their lines.
-fn World.quote_step(self, thing: Thing) -> Text {
-  "`{thing.step()}` (line {@last_line(@at(thing.name)) - thing.script.size + 1})"
+// These four are called on the world as it began, whose scripts still have all their lines.
+fn World.step_line(self, thing: Thing) -> Int {
+  @last_line(@at(thing.name)) - thing.script.size + 1
+}
+
+fn World.quote_step(self, thing: Thing) -> Text { "`{thing.step()}` (line {@step_line(thing)})" }
+
+fn World.tell_of(self, late: Latecomer) -> Text {
+  step = @quote_step(late.thing)
+  "{late.thing.name} comes to {step} at {clock(late.time)}, {delay(late.late_by)} late"
 }
 
 fn World.reason(self, ending: World, thing: Thing) -> Text {
@@ -400,13 +424,14 @@ fn World.reason(self, ending: World, thing: Thing) -> Text {
 fn Thing.position(self) -> Text { "{@name} is {inside(@floor().reversed())}" }
 
 pub fn World.goes_well(self) -> Bool {
-  outcome = @run()
+  var ending = copy self
+  outcome = play(edit ending)
   for need, title in @need_titles() {
     news = lapses(outcome.snapshots, need, title)
     if news.any(((_, text)) => is_about_a_breach(text)) { return false }
   }
 
-  outcome.waiting.is_empty()
+  outcome.waiting.is_empty() and ending.latecomers.is_empty()
 }
 
 // Random scripts would seldom agree, so these follow a journey that's possible. Waits, open

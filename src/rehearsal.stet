@@ -269,6 +269,11 @@ pub fn rehearse(plan: Plan) -> Rehearsal {
     every need in plan.needs { result.journal.kept_safe(plan, need) }
   }
 
+  // Nor if anyone, at any point, was at `wait until 6:00` after 6:00.
+  claim if result.went_well() {
+    every turn in result.history.turns { turn.before.has_nobody_late(plan) }
+  }
+
   // Nor is there a false alarm.
   claim if result.waiting.is_empty() and not result.went_well() {
     any need in plan.needs { result.journal.saw_unmet(plan, need) }

@@ -207,6 +207,9 @@ test "the first random plans agree too, and between them say all that a report c
     "1 breach,",
     "no breaches, nobody left",
     "breaches, 2 left",
+    ", 1m late",
+    "no breaches, 1 missed time, nobody left",
+    "missed times, 2 left",
   ]
   for phrase in phrases { expect reports.contains(phrase) }
 }

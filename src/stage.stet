@@ -202,6 +202,13 @@ pub spec fn Stage.has_nobody_early(self, plan: Plan) -> Bool {
   }
 }
 
+// No place is at a wait for a time that has gone by.
+pub spec fn Stage.has_nobody_late(self, plan: Plan) -> Bool {
+  every place: Place {
+    if @ready_for(plan, place) is some(:wait_until_time(time)) { time >= @now }
+  }
+}
+
 // The rule of order. Waits that are over end before anything moves, so no cue is too brief to be
 // noticed. Of the moves that are agreed, the one whose actor is declared first goes first. The
 // clock runs on only when nothing can move, and only as far as the end of the next wait.
