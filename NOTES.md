@@ -1,7 +1,7 @@
 # Notes
 
 ## Open questions about the spec
-- What should happen to a place that comes to `wait until 6:00` after 6:00? The ticket says that the wait ends at exactly 6:00, but then the clock would run back, against rule 7. So for now the wait ends at once, and the script carries on from the time that it got there. Being late isn't reported, and doesn't cost the all clear. Should it?
+None.
 
 ## Rules that must always hold
 1. No artwork is ever duplicated or lost: everything is in exactly one place, and never inside itself.
@@ -11,13 +11,14 @@
 5. The custody history shows every change in what encloses an artwork.
 6. The rehearsal always ends, and only when nobody can go on. Whoever is left waiting is named.
 7. The list of moves has every move that's made, with its time. No step is skipped, and the clock never runs back.
-8. A plan gets the all clear exactly when everyone finishes and no lapse is a breach. So it never does if it leaves a need depending on a reserve that will run out.
+8. A plan gets the all clear exactly when everyone finishes, no lapse is a breach and no time is missed. So it never does if it leaves a need depending on a reserve that will run out.
 9. A plan is never rehearsed if a statement has a word that begins with `#`.
 10. A plan is never rehearsed if two of its conditions differ only in capitals, in any alphabet.
 11. A plan is never rehearsed if it declares no place.
 12. Holds change no move, custody history or ending time.
 13. A plan with no allowance, hold or wait for a set time gets the report and exit code that it got before there were any, and as fast.
 14. Nobody gets past `wait until 6:00` before 6:00, and likewise for any other time.
+15. Every missed time is reported with its true time.
 
 ## Other rules
 - A plan with any mistake isn't rehearsed. Every faulty line is reported, with its number. "The plan has no places" has no number, and is said only if no line is faulty.
@@ -36,6 +37,7 @@
 - A reserve fills and drains whether or not anything is inside. Opening a place leaves its reserve as it is, but what's set down beside it is no longer served.
 - A `hold` row names the nearest place around the need that holds the condition, since that one's reserve is the last to run out.
 - The clock runs on only when nothing can move. The ending time includes waits after the last move.
+- A place that's stuck before it comes to a set time is left waiting, and hasn't missed that time.
 - A consent that's never used counts as being left waiting.
 - A lapse that's too long still counts toward its line's total. Once the total is over `in all`, every later lapse is a breach, even one of a moment.
 - A need that's restored for only a moment has two lapses, and each is measured against `at a time` alone.

@@ -2,16 +2,17 @@
 
 `rehearse` tries out an artwork's journey before it's made. You give each site, vehicle, crate,
 person and artwork a small script. It runs them together, and prints the moves, each artwork's
-custody history, any broken handling conditions, any allowed lapses and anyone left waiting.
+custody history, any broken handling conditions, allowed lapses and missed times, and anyone left
+waiting.
 
     stet build                      # writes tmp/main
     tmp/main examples/loan.plan     # Paris to London by truck and ferry, and all goes well
     tmp/main examples/flight.plan   # by air, in a crate that holds its climate
     tmp/main examples/mishap.plan   # the plan below
 
-With no file, it reads standard input. It exits with 0 if all went well, 1 if there was a breach
-or anyone was left waiting, 2 if the plan can't be read, and 3 if the report can't be written.
-A pipe that's closed early, as by `head`, ends it with 141.
+With no file, it reads standard input. It exits with 0 if all went well, 1 if there was a breach, a
+missed time or anyone left waiting, 2 if the plan can't be read, and 3 if the report can't be
+written. A pipe that's closed early, as by `head`, ends it with 141.
 
 ## An example
 
@@ -116,10 +117,24 @@ from the start.
 | `wait until A not in B` | it isn't |
 
 A set time isn't a time of day, so `37:10` is on the second day. It's one word: one or more digits, a
-colon, and two digits from `00` to `59`. A place that comes to the step after its time goes on at
-once, so a ferry that's still loading at 6:00 sails late, and that isn't a breach.
+colon, and two digits from `00` to `59`.
 
 `wait until` notices even a brief cue, which needn't still hold when the step after it is taken.
+
+**Missed times.** A place that comes to a set time after that time has *missed* it. Coming exactly on
+time is fine. The place goes on at once, so a ferry that's still loading at 6:00 sails late. That
+isn't a breach, but it makes the exit code 1. Missed times are listed by line number, just before
+"Left waiting":
+
+```
+Missed times
+  ferry comes to `wait until 6:00` (line 5) at 9:00, 3h late
+```
+
+Only coming to the step is judged, and not a delay after it. A ferry that says `wait until 6:00` and
+then `admit truck` misses nothing, however late the truck is. So an opening hour belongs in the
+site's script: if a museum says `wait until 9:00` and then `admit truck`, a truck that comes at 10:00
+misses nothing.
 
 **Conditions.** `condition NAME` declares one, anywhere in the plan. It may be declared again in the
 same spelling, but not in one that differs only in capitals, such as `damp` and `Damp`. The lines
@@ -207,10 +222,9 @@ orders in which its moves could have come.
 - Each lapse has the right total, and is counted as a breach exactly when the rule above says so.
 - The rehearsal ends, and only when no move or wait can go on. Those left waiting are exactly those
   with steps left, each once.
-- A plan gets the all clear exactly when every script finished and no lapse is a breach. Then any
-  need that was unmet, however briefly, has an allowance and was met again within it, and every
-  condition that's needed comes in the end from a `provides`, not just from a reserve. The all clear
-  doesn't mean that set times were kept, since being late isn't checked.
+- A plan gets the all clear exactly when every script finished, no lapse is a breach and no time is
+  missed. Then any need that was unmet, however briefly, has an allowance and was met again within
+  it, and every condition that's needed comes in the end from a `provides`, not just from a reserve.
 
 **Reading** is proved only in part.
 

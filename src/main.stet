@@ -6,7 +6,7 @@ import ./rehearsal
 import ./report
 
 // Rehearses an artwork's journey. Exits with 0 if all went well, with 1 if there was a breach of a
-// handling condition or anyone was left waiting, and with 2 if the plan can't be read.
+// handling condition, a missed time or anyone left waiting, and with 2 if the plan can't be read.
 data Options {
   plan: cli.File?,  // the plan, which is otherwise read from standard input
 }

@@ -27,6 +27,12 @@ test "the help says that 1 means a breach, since an allowed lapse gets 0" with s
   })
 }
 
+test "the help says that a missed time gets 1 too" with scenarios {
+  with_tool(() => {
+    expect run_command("--help").stdout.contains("a missed time or anyone left waiting, and with 2")
+  })
+}
+
 test "anyone left waiting makes the exit code 1" with scenarios {
   with_tool(() => {
     expect run_command("", input: loading + "  release case\n") == CommandResult {

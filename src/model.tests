@@ -494,6 +494,13 @@ pub fn random_world(seed: Int) -> World {
   world
 }
 
+// Nearly every random plan has a breach. Without needs, its verdict turns on its scripts alone.
+pub fn World.without_needs(self) -> World {
+  var world = copy self
+  for edit thing in world.things { thing.traits.retain(line => not is_need(line)) }
+  world
+}
+
 // Short lengths make ties, and long ones take the report's times into hours and days.
 fn random_length(edit rng: random.Rng) -> Int {
   rng.below(if rng.chance(0.1) { 1600 } else { 4 })

@@ -6,7 +6,7 @@ import ./minutes { Minutes }
 import ./nest { Nest, Place }
 import ./plan { Action, Need, Partner, Plan }
 import ./reserves { Reserve, are_forecast, fill_and_drain, reaches }
-import ./stage { Move, Stage, holder_after }
+import ./stage { MissedTime, Move, Stage, holder_after }
 import ./timeline { Timeline, value_after }
 
 // The places around an artwork, from its holder outward.
@@ -197,16 +197,22 @@ pub fn Journal.time_of(self, move: Size) -> Minutes { @times[move] }
 pub data Rehearsal {
   journal: Journal,
   ending: Stage,
+  missed: List<MissedTime>,
   waiting: List<Place>,  // Those that didn't finish their scripts.
   history: ProofOnly<History>,
 }
 
 pub fn Rehearsal.went_well(self) -> Bool {
-  // A plan gets the all clear exactly when everyone finishes and no lapse is a breach.
+  // A plan gets the all clear exactly when everyone finishes, no time is missed and no lapse is a
+  // breach.
   claim result
-    == (@waiting.is_empty() and every each in @journal.inspections { each.has_no_breach() })
+    == (@waiting.is_empty()
+      and @missed.is_empty()
+      and every each in @journal.inspections { each.has_no_breach() })
 
-  @waiting.is_empty() and @journal.inspections.all(inspection => inspection.breach_count() == 0)
+  @waiting.is_empty()
+    and @missed.is_empty()
+    and @journal.inspections.all(inspection => inspection.breach_count() == 0)
 }
 
 // The steps that a place has got past were really taken. Its waits are over, and each of its other
@@ -276,7 +282,8 @@ pub fn rehearse(plan: Plan) -> Rehearsal {
 
   // Nor is there a false alarm.
   claim if result.waiting.is_empty() and not result.went_well() {
-    any need in plan.needs { result.journal.saw_unmet(plan, need) }
+    (any need in plan.needs { result.journal.saw_unmet(plan, need) })
+      or any turn in result.history.turns { not turn.before.has_nobody_late(plan) }
   }
 
   claim if result.went_well() {
@@ -293,7 +300,7 @@ pub fn rehearse(plan: Plan) -> Rehearsal {
   // Nobody is named twice.
   claim every at in 1..result.waiting.size { result.waiting[at - 1] < result.waiting[at] }
 
-  var stage = Stage.new(plan), journal = Journal.new(plan)
+  var stage = Stage.new(plan), journal = Journal.new(plan), missed = List<MissedTime>()
   spec var history = History { turns: [], latest: stage }
   while stage.next_event(plan) is some(event) {
     invariant history.follows_rules(plan) and identical(history.latest, stage)
@@ -310,7 +317,10 @@ pub fn rehearse(plan: Plan) -> Rehearsal {
     decreases stage.steps_left(plan)
 
     match event {
-      :wait_end(end) => stage.end_wait(plan, end)
+      :wait_end(end) => {
+        if stage.missed_time(plan, end.place) is some(miss) { missed.push(miss) }
+        stage.end_wait(plan, end)
+      }
       :move(move) => {
         stage.make(plan, move)
         journal.record(plan, move, stage.now, stage.nest)
@@ -333,6 +343,7 @@ pub fn rehearse(plan: Plan) -> Rehearsal {
   Rehearsal {
     journal,
     ending: stage,
+    missed,
     waiting: stage.unfinished(plan),
     history: proof_only(history),
   }

@@ -87,7 +87,13 @@ test "whoever comes late to a time goes on at once, and the clock doesn't run ba
   lines = "crate a; enter b; wait until 6:00; wait 90m; leave b; wait until 1:00"
   outcome = rehearse(read("{lines}; vehicle b; wait 7h; admit a; release a"))
   expect outcome.journal.times == [0, 420, 510]
-  expect outcome.ending.now == 510 and outcome.went_well()
+  expect outcome.ending.now == 510 and outcome.waiting.is_empty() and not outcome.went_well()
+  expect outcome.missed.map(miss => (miss.due, miss.came)) == [(360, 420), (60, 510)]
+}
+
+test "a time isn't missed by a place that never comes to it" {
+  outcome = rehearse(read("crate a; wait 2h; admit anyone; wait until 1:00"))
+  expect outcome.missed == [] and outcome.waiting == [0]
 }
 
 test "a wait until a time ends before that minute's moves, even for a latecomer" {
@@ -155,6 +161,11 @@ test "a rehearsal agrees with the model after every move" (seed: Int) {
   expected.snapshots.retain(snapshot => snapshot.occasion != "hold")
   expect as_model_outcome(plan, outcome) == expected
   expect outcome.went_well() == world.goes_well()
+}
+
+test "the verdict is the model's when no breach can decide it" (seed: Int) {
+  world = model.random_world(seed).without_needs()
+  expect rehearse(parser.parse(world.plan_text())).went_well() == world.goes_well()
 }
 
 test "holds and allowances change no move, custody history or ending time" (seed: Int) {

@@ -6,7 +6,7 @@ import ./minutes { Minutes, clock }
 import ./nest { Place }
 import ./plan { Need, Plan, Source, Step }
 import ./rehearsal { Custody, Journal, Rehearsal }
-import ./stage { Move, Stage, requested_move }
+import ./stage { MissedTime, Move, Stage, requested_move }
 
 pub fn describe(plan: Plan, outcome: Rehearsal) -> Text {
   journal = outcome.journal
@@ -21,6 +21,7 @@ pub fn describe(plan: Plan, outcome: Rehearsal) -> Text {
   (broken, allowed) = lapse_lists(plan, journal)
   text += section("Broken conditions", broken)
   text += section("Allowed lapses", allowed)
+  text += section("Missed times", missed_list(plan, outcome.missed))
   text += section("Left waiting", waiting_list(plan, outcome))
   text + summary(outcome)
 }
@@ -40,8 +41,10 @@ fn summary(outcome: Rehearsal) -> Text {
   moves = outcome.journal.moves.size.with_noun("move", "moves")
   breaches = outcome.journal.inspections.sum(inspection => inspection.breach_count())
   broken = if breaches == 0 { "no breaches" } else { breaches.with_noun("breach", "breaches") }
+  misses = outcome.missed.size
+  missed = if misses == 0 { "" } else { ", {misses.with_noun("missed time", "missed times")}" }
   waiting = if outcome.waiting.is_empty() { "nobody" } else { outcome.waiting.size.with_commas() }
-  "{moves}, ending at {clock(outcome.ending.now)}: {broken}, {waiting} left waiting.\n"
+  "{moves}, ending at {clock(outcome.ending.now)}: {broken}{missed}, {waiting} left waiting.\n"
 }
 
 fn move_table(plan: Plan, journal: Journal) -> Text {
@@ -127,6 +130,20 @@ fn delay(length: Minutes) -> Text {
 
 fn occasion(move: Size) -> Text {
   if move == 0 { "start" } else { "move {move}" }
+}
+
+fn missed_list(plan: Plan, missed: [MissedTime]) -> Text {
+  var text = ""
+  for miss in missed.sorted_by(miss => missed_step(plan, miss).line) {
+    text.add("{plan.name(miss.place)} comes to {quote(missed_step(plan, miss))}")
+    text.add(" at {clock(miss.came)}, {delay(miss.came - miss.due)} late\n")
+  }
+
+  text
+}
+
+fn missed_step(plan: Plan, miss: MissedTime) -> read Source {
+  plan.parties[miss.place].script[miss.step].source
 }
 
 fn waiting_list(plan: Plan, outcome: Rehearsal) -> Text {

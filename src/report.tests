@@ -177,10 +177,12 @@ test "a name is any one word, and its spelling changes nothing else in the repor
 test "the first random plans agree too, and between them say all that a report can" {
   var reports = ""
   for seed in 0..150 {
-    world = model.random_world(seed)
-    report = world.report()
-    expect report_of(world) == report
-    reports += report
+    drawn = model.random_world(seed)
+    for world in [drawn.without_needs(), drawn] {
+      report = world.report()
+      expect report_of(world) == report
+      reports += report
+    }
   }
 
   phrases = [

@@ -10,6 +10,9 @@ pub data Move { actor: Place, verb: Verb, partner: Place }
 
 pub data WaitEnd { place: Place, time: Minutes }
 
+// A place came to a step of its script after the time that the step waits for.
+pub data MissedTime { place: Place, step: Size, due: Minutes, came: Minutes }
+
 pub type Event = move(Move) | wait_end(WaitEnd)
 
 // Whether an event uses up a step of this place's script.
@@ -200,6 +203,13 @@ pub spec fn Stage.has_nobody_early(self, plan: Plan) -> Bool {
       }
     }
   }
+}
+
+// Returns none unless the place is at a wait for a set time, and came to it late.
+pub fn Stage.missed_time(self, plan: Plan, place: Place) -> MissedTime? {
+  :wait_until_time(due) = try @next_action(plan, place) else return none
+  came = @step_began[place]
+  if came > due { MissedTime { place, step: @steps_done[place], due, came } } else { none }
 }
 
 // No place is at a wait for a time that has gone by.

@@ -118,6 +118,8 @@ awk 'BEGIN {
     print "wait until " i ":30\nenter store\nwait until " i ":00\nwait 5m\nleave store"
   }
 }' > plan
-expect_summary 0 '120,000 moves, ending at 59999:35: no breaches, nobody left waiting.'
+expect_summary 1 \
+  '120,000 moves, ending at 59999:35: no breaches, 60,000 missed times, nobody left waiting.'
 expect_lines 60000 ':30  move [0-9]*  *anna enters store$'
 expect_lines 60000 ':35  move [0-9]*  *anna leaves store$'
+expect_lines 60000 '^  anna comes to `wait until \([0-9]*\):00` (line [0-9]*) at \1:30, 30m late$'
