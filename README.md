@@ -211,6 +211,8 @@ orders in which its moves could have come.
   exactly that long. The end of a wait uses up that one step, and moves nothing.
 - Nobody gets past `wait until 6:00` before 6:00, and likewise for any other time. The wait ends
   exactly then, or at once for a place that comes to it late.
+- The record of missed times has every set time that a place came to late and no other, each once,
+  with the time that the place came to it.
 - Every artwork has one custody history, which is true at the start and after every move. It has one
   entry for the start, one for each move that changed what encloses the artwork, and no others.
 - Each reserve starts full if a `provides` reaches its place, and otherwise empty. It then fills and

@@ -1,6 +1,6 @@
 // Runs all the scripts of a plan together, and records what happens.
 import ./handling
-import ./history { History }
+import ./history { History, misses_keep_up }
 import ./inspection { Inspection, is_instant, is_soon_met }
 import ./minutes { Minutes }
 import ./nest { Nest, Place }
@@ -263,6 +263,10 @@ pub fn rehearse(plan: Plan) -> Rehearsal {
   claim every turn in result.history.turns { turn.before.has_nobody_early(plan) }
   claim result.ending.has_nobody_early(plan)
 
+  // Every missed time is recorded, once and with its true time, and nothing else is.
+  claim every miss: MissedTime { result.missed.has(miss) == result.history.shows(plan, miss) }
+  claim every at, miss in result.missed { not result.missed[..at].has(miss) }
+
   // The journal covers the whole journey, every need and every artwork.
   claim result.journal.nests[0].holders == plan.start.holders
   claim result.journal.nests[result.journal.moves.size].holders == result.ending.nest.holders
@@ -312,10 +316,12 @@ pub fn rehearse(plan: Plan) -> Rehearsal {
 
     invariant every turn in history.turns { turn.before.has_nobody_early(plan) }
     invariant stage.has_nobody_early(plan)
+    invariant history.has_misses(plan, missed)
     invariant stage.is_on_time(plan) and journal.times[journal.moves.size] <= stage.now
     invariant journal.nests[journal.moves.size].holders == stage.nest.holders
     decreases stage.steps_left(plan)
 
+    spec earlier = missed
     match event {
       :wait_end(end) => {
         if stage.missed_time(plan, end.place) is some(miss) { missed.push(miss) }
@@ -327,9 +333,12 @@ pub fn rehearse(plan: Plan) -> Rehearsal {
       }
     }
 
+    proof misses_keep_up(plan, history, event, stage, earlier, missed)
     spec history = history.then(event, stage)
   }
 
+  prove if missed.first() is some(miss) { history.shows(plan, miss) }
+  prove missed.is_empty() or any turn in history.turns { not turn.before.has_nobody_late(plan) }
   prove every at, each in journal.inspections {
     if each.has_no_breach() {
       journal.kept_safe(plan, plan.needs[at])

@@ -205,8 +205,20 @@ pub spec fn Stage.has_nobody_early(self, plan: Plan) -> Bool {
   }
 }
 
+// The place is at that step now, and came to it at that time, which was too late.
+pub spec fn Stage.shows(self, plan: Plan, miss: MissedTime) -> Bool {
+  @ready_for(plan, miss.place) == :wait_until_time(miss.due)
+    and @steps_done.get(miss.place) == miss.step
+    and @step_began.get(miss.place) == miss.came
+    and miss.came > miss.due
+}
+
 // Returns none unless the place is at a wait for a set time, and came to it late.
 pub fn Stage.missed_time(self, plan: Plan, place: Place) -> MissedTime? {
+  claim every miss: MissedTime {
+    (result == miss) == (miss.place == place and @shows(plan, miss))
+  }
+
   :wait_until_time(due) = try @next_action(plan, place) else return none
   came = @step_began[place]
   if came > due { MissedTime { place, step: @steps_done[place], due, came } } else { none }
