@@ -890,3 +890,25 @@ test "coming exactly on time misses nothing, and nor does a delay after the step
     expect run_command("", input: plan) == CommandResult { exit_code: 0, stdout }
   })
 }
+
+test "a page break at the top of a plan doesn't put a mistake's line number out" with scenarios {
+  with_tool(() => {
+    expect run_command("", input: "\u{c}site s\nbad\n")
+      == refusal("line 2: no statement begins with `bad`")
+  })
+}
+
+test "page breaks don't put a report's line numbers out" with scenarios {
+  plan = "\u{c}site dock\r\u{c}\u{c}vehicle truck\renter dock\r"
+  stdout = """
+    Left waiting
+      truck is stuck at `enter dock` (line 3)
+        dock has nothing more to do
+
+    0 moves, ending at 0:00: no breaches, 1 left waiting.
+
+    """
+  with_tool(() => {
+    expect run_command("", input: plan) == CommandResult { exit_code: 1, stdout }
+  })
+}
