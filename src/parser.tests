@@ -344,6 +344,25 @@ test "spacing, comments and line endings change nothing" (seed: Int) {
   expect read.start.holders == expected.start.holders
 }
 
+test "every line keeps its number, whatever ends it and whatever page breaks begin it" (seed: Int) {
+  ends: List<Text> = ["\n", "\r\n", "\r", "\u{b}", "\u{c}", "\u{85}", "\u{2028}", "\u{2029}"]
+  var rng = random.new(seed), expected = List<Text>()
+  var text: Text = if rng.chance(0.5) { "\u{feff}" } else { "" }
+  for number in 1..=30 {
+    line = "\u{c}".repeat(rng.below(4)) + ["fly", "# A note.", " ", ""][rng.below(4)]
+    if line.ends_with("fly") { expected.push("{number}: no statement begins with `fly`") }
+    text += line
+
+    // A form feed ends only a line with some other text, and an LF after a CR isn't a second end.
+    has_text = line.chars.any(char => char != '\u{c}')
+    usable =
+      ends.filter(end => (end != "\u{c}" or has_text) and (end != "\n" or not text.ends_with("\r")))
+    text += usable[rng.below(usable.size)]
+  }
+
+  expect mistakes_in(text + "site dock") == expected
+}
+
 // Each of these is wrong wherever it stands in a random plan. Most are one word from being right.
 const faulty_lines: List<Text> = [
   "Enter t0",
