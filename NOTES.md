@@ -31,6 +31,7 @@ None.
 - No place can be named `anyone`, `in`, `not` or `outside`.
 - A place can't name itself as its partner or companion, or have two `provides`, `blocks` or `holds` lines for one condition.
 - A plan is UTF-8, and its statements can't hold control characters other than tabs. Lines may end in LF, CR LF, CR or any of Unicode's other line breaks, and so does a comment.
+- Form feeds at the start of a line, however many, add no line. One after any other text, even a space, ends its line.
 - Any kind of space separates words, including a no-break one.
 - A plan is refused if its waits and holds add up to more than 2^63 - 1 minutes. `wait until 6:00` counts as `wait 6h` does, however little of it is left to wait. An allowance doesn't count, but each of its times has the same limit.
 - A place doesn't get a condition that it provides or holds itself.

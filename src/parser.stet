@@ -36,9 +36,8 @@ pub fn parse(text: Str) -> Plan {
   // There's something to rehearse.
   claim if succeeds { result.parties.size > 0 }
 
-  // A page break at the start of a line doesn't add one, so numbers agree with an editor's.
-  plain = as_seen(text).replace("\r\n", "\n").replace("\n\u{c}", "\n")
-  plan = read_plan(unicode.split_where(plain, is_line_break).map(line => statement_of(line)))
+  plain = as_seen(text).replace("\r\n", "\n")
+  plan = read_plan(split_lines(plain).map(line => statement_of(line)))
   if plan.parties.is_empty() {
     fail BadPlan { mistakes: [Mistake { line: none, message: "the plan has no places" }] }
   }
@@ -55,6 +54,19 @@ fn as_seen(text: Str) -> Text {
   }
 
   unicode.nfc(seen)
+}
+
+// A page break at the start of a line is dropped, so that numbers agree with an editor's.
+fn split_lines(text: Str) -> List<Str> {
+  var lines = List<Str>(), start = 0
+  for (at, char) in unicode.char_indices(text) {
+    if not is_line_break(char) { continue }
+    if char != '\u{c}' or at > start { lines.push(text[start..at]) }
+    start = at + char.utf8_size()
+  }
+
+  lines.push(text[start..])
+  lines
 }
 
 // A comment that ran on past any of these would swallow the lines below it.
