@@ -912,3 +912,29 @@ test "page breaks don't put a report's line numbers out" with scenarios {
     expect run_command("", input: plan) == CommandResult { exit_code: 1, stdout }
   })
 }
+
+test "a line that looks like an outer place's isn't given to an inner one" with scenarios {
+  plan = "condition rain\nsite yard\n  artwork bust in yard\n    avoids rain\n  provides rain\n"
+  with_tool(() => {
+    expect run_command("", input: plan)
+      == refusal("line 5: this line belongs to `bust`, so indent it further or move it")
+  })
+}
+
+test "indentation is free but for the statements of a nested declaration" with scenarios {
+  plan = "  site yard\n  provides rain\n    artwork bust in yard\n# Marble\ncondition rain\n\n     avoids rain\n  person anna\nwait 5m\n"
+  stdout = """
+    Custody of bust
+      0:00  start  in yard
+
+    Broken conditions
+      bust avoids rain (line 7)
+        0:00  start  broken, and never restored
+
+    0 moves, ending at 0:05: 1 breach, nobody left waiting.
+
+    """
+  with_tool(() => {
+    expect run_command("", input: plan) == CommandResult { exit_code: 1, stdout }
+  })
+}
