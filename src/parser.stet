@@ -14,6 +14,9 @@ pub data BadPlan { mistakes: List<Mistake> }
 
 data BadLine { message: Text }
 
+// Each space or tab before the first word counts as one in `indent`.
+data Line { indent: Size, words: List<Str> }
+
 data Declaration { place: Place, line: Int }
 
 // Who the lines being read belong to. It's unknown under a declaration that added no place.
@@ -37,7 +40,7 @@ pub fn parse(text: Str) -> Plan {
   claim if succeeds { result.parties.size > 0 }
 
   plain = as_seen(text).replace("\r\n", "\n")
-  plan = read_plan(split_lines(plain).map(line => statement_of(line)))
+  plan = read_plan(split_lines(plain).map(line => Line.new(line)))
   if plan.parties.is_empty() {
     fail BadPlan { mistakes: [Mistake { line: none, message: "the plan has no places" }] }
   }
@@ -74,6 +77,11 @@ fn is_line_break(char: Char) -> Bool {
   char is '\n' | '\u{b}' | '\u{c}' | '\r' | '\u{85}' | '\u{2028}' | '\u{2029}'
 }
 
+fn Line.new(text: Str) -> Line {
+  (margin, rest) = unicode.split_prefix_where(text, char => char.is_space())
+  Line { indent: margin.char_count(), words: statement_of(rest) }
+}
+
 // A line's words, up to its comment. A word such as `#12` is kept, so that it can be refused.
 fn statement_of(line: Str) -> List<Str> {
   // Unless the line is all comment, no word is dropped before a `#` that stands alone.
@@ -88,8 +96,7 @@ fn statement_of(line: Str) -> List<Str> {
   words
 }
 
-// Each line is a list of its words.
-fn read_plan(lines: [List<Str>]) -> Plan {
+fn read_plan(lines: [Line]) -> Plan {
   // The places are those that the lines declare, in order, and each starts where its line says.
   claim if succeeds { are_as_declared(result, lines) }
 
@@ -101,7 +108,7 @@ fn read_plan(lines: [List<Str>]) -> Plan {
 
   // No statement has a word that might have been meant as a comment.
   claim if succeeds {
-    every words in lines { not words.any(word => word.starts_with("#")) }
+    every line in lines { not line.words.any(word => word.starts_with("#")) }
   }
 
   conditions = find_conditions(lines)
@@ -109,11 +116,12 @@ fn read_plan(lines: [List<Str>]) -> Plan {
   var parser = Parser { declarations: find_declarations(lines), conditions, spellings }
   var mistakes = List<Mistake>()
   spec declarations = parser.declarations
-  for index, words in lines {
+  for index, line in lines {
     invariant identical(parser.declarations, declarations)
     invariant has_reached(parser.plan, declarations, index)
     invariant if mistakes.is_empty() { are_as_declared(parser.plan, lines[..index]) }
 
+    words = line.words
     if words.is_empty() { continue }
     source = Source { line: index + 1, text: words.join(" ") }
     var fault: BadLine? = none
@@ -136,21 +144,23 @@ fn stray_hash(words: [Str]) -> BadLine? {
 }
 
 // Numbers the places first, so that a script can name one that's declared further down.
-fn find_declarations(lines: [List<Str>]) -> Map<Text, Declaration> {
+fn find_declarations(lines: [Line]) -> Map<Text, Declaration> {
   claim are_in_order(result)
   claim every name, declared in result {
-    lines.get(declared.line - 1) is some(words) and is_declaration(words) and words[1] == name
+    lines.get(declared.line - 1) is some(line)
+      and is_declaration(line.words)
+      and line.words[1] == name
   }
 
   var declarations = Map<Text, Declaration>()
-  for index, words in lines {
+  for index, line in lines {
     invariant every name, declared in declarations {
       1 <= declared.line <= index
-        and is_declaration(lines[declared.line - 1])
-        and lines[declared.line - 1][1] == name
+        and is_declaration(lines[declared.line - 1].words)
+        and lines[declared.line - 1].words[1] == name
     }
 
-    [kind, name, ..] = words else continue
+    [kind, name, ..] = line.words else continue
     if Kind.from_name(kind) is not none and not declarations.has(name) {
       declarations[name] = Declaration { place: declarations.size, line: index + 1 }
     }
@@ -160,11 +170,11 @@ fn find_declarations(lines: [List<Str>]) -> Map<Text, Declaration> {
 }
 
 // Conditions have to be declared, or a misspelled `provides` could hide a danger.
-fn find_conditions(lines: [List<Str>]) -> Map<Text, Int> {
+fn find_conditions(lines: [Line]) -> Map<Text, Int> {
   var conditions = Map<Text, Int>()
-  for index, words in lines {
-    ["condition", name, ..] = words else continue
-    if words.size == 2 or words[2].starts_with("#") {
+  for index, line in lines {
+    ["condition", name, ..] = line.words else continue
+    if line.words.size == 2 or line.words[2].starts_with("#") {
       _ = conditions.get_or_insert(name, index + 1)
     }
   }
@@ -449,10 +459,10 @@ spec fn is_as_declared(plan: Plan, place: Int, words: [Str]) -> Bool {
     }
 }
 
-spec fn are_as_declared(plan: Plan, lines: [List<Str>]) -> Bool {
-  declared = lines.filter(words => is_declaration(words))
+spec fn are_as_declared(plan: Plan, lines: [Line]) -> Bool {
+  declared = lines.filter(line => is_declaration(line.words))
   plan.parties.size == declared.size
-    and every place in 0..declared.size { is_as_declared(plan, place, declared[place]) }
+    and every place in 0..declared.size { is_as_declared(plan, place, declared[place].words) }
 }
 
 // Places are numbered from 0, in the order of their lines.
