@@ -111,6 +111,13 @@ fn read_plan(lines: [Line]) -> Plan {
     every line in lines { not line.words.any(word => word.starts_with("#")) }
   }
 
+  // No statement belongs to one place while it looks like another's.
+  claim if succeeds {
+    every owner in 0..lines.size {
+      every at in owner + 1..lines.size { not is_misplaced(lines, owner, at) }
+    }
+  }
+
   conditions = find_conditions(lines)
   spellings = conditions.keys().group_by(name => capitals.key(name))
   var parser = Parser { declarations: find_declarations(lines), conditions, spellings }
@@ -442,6 +449,25 @@ fn expected(usage: Str) -> BadLine { BadLine { message: "expected {usage}" } }
 
 spec fn is_declaration(words: [Str]) -> Bool {
   words.size >= 2 and Kind.from_name(words[0]) is not none
+}
+
+spec fn is_nested(lines: [Line], at: Int) -> Bool {
+  require 0 <= at < lines.size
+
+  is_declaration(lines[at].words) and any above in 0..at {
+    is_declaration(lines[above].words) and lines[above].indent < lines[at].indent
+  }
+}
+
+// Line `at` is a statement of the nested declaration `owner`, and is indented no further.
+spec fn is_misplaced(lines: [Line], owner: Int, at: Int) -> Bool {
+  require 0 <= owner < at < lines.size
+
+  is_nested(lines, owner)
+    and (every below in owner + 1..at + 1 { not is_declaration(lines[below].words) })
+    and lines[at].words.first() is some(verb)
+    and verb != "condition"
+    and lines[at].indent <= lines[owner].indent
 }
 
 spec fn is_named(plan: Plan, place: Int, name: [u8]) -> Bool {

@@ -344,6 +344,38 @@ test "spacing, comments and line endings change nothing" (seed: Int) {
   expect read.start.holders == expected.start.holders
 }
 
+fn misplaced(line: Int, owner: Str) -> Text {
+  "{line}: this line belongs to `{owner}`, so indent it further or move it"
+}
+
+test "however a plan is indented, just its misplaced lines are faulted" (seed: Int) {
+  var rng = random.new(seed), statements = List<Text>()
+  for line in model.random_world(seed).plan_text().lines() {
+    statements.push(line)
+    if rng.chance(0.2) {
+      statements.push(["", "# A note.", "condition cool"][rng.below(3)])
+    }
+  }
+
+  var text = "", expected = List<Text>()
+  var places = List<(Text, Int)>()  // Each has its name and its indentation.
+  for index, statement in statements {
+    indent = rng.below(5)
+    text += "\u{c}".repeat(rng.below(3))
+    for _ in 0..indent { text += [" ", "\t", "\u{a0}", "\u{3000}"][rng.below(4)] }
+    text += "{statement}\n"
+    [verb, name, ..] = statement.words().list() else continue
+    if verb is "#" | "condition" { continue }
+    if Kind.from_name(verb) is not none {
+      places.push((name, indent))
+    } else if places.last() is some((owner, own)) and places.any(place => place.1 < own) {
+      if indent <= own { expected.push(misplaced(index + 1, owner)) }
+    }
+  }
+
+  expect mistakes_in(text) == expected
+}
+
 test "every line keeps its number, whatever ends it and whatever page breaks begin it" (seed: Int) {
   ends: List<Text> = ["\n", "\r\n", "\r", "\u{b}", "\u{c}", "\u{85}", "\u{2028}", "\u{2029}"]
   var rng = random.new(seed), expected = List<Text>()
