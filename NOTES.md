@@ -16,14 +16,17 @@ None.
 10. A plan is never rehearsed if two of its conditions differ only in capitals, in any alphabet.
 11. A plan is never rehearsed if it declares no place.
 12. Holds change no move, custody history or ending time.
-13. A plan with no allowance, hold or wait for a set time gets the report and exit code that it got before there were any, and as fast.
+13. A plan with no allowance, hold or wait for a set time gets the report and exit code that it got before there were any, and as fast, unless it has a misplaced line or a form feed at the start of a line.
 14. Nobody gets past `wait until 6:00` before 6:00, and likewise for any other time.
 15. Every missed time is reported with its true time.
+16. A plan with a misplaced line is never rehearsed.
 
 ## Other rules
 - A plan with any mistake isn't rehearsed. Every faulty line is reported, with its number. "The plan has no places" has no number, and is said only if no line is faulty.
 - Under a declaration that repeats a name, or has none, a line is faulted only for what would be wrong in any place's script. A line with a misspelled kind isn't a declaration, so the lines under it belong to the place above.
 - A line gets one message. If it has words such as `#12`, the message is about the first of them, whatever else is wrong. The line still declares the place or condition that it names before that word.
+- A misplaced line's message is about its indentation, whatever else is wrong, unless it has such a word or no statement begins with its first word.
+- A faulty declaration can be nested, and can make others nested, unless it has no name.
 - A mistake's message shows any control character that it quotes as an escape, such as `\x1b`.
 - Case and accents matter in names, but not how an accent was typed. Invisible characters, such as a zero-width space or joiner, are dropped.
 - A `condition` line is compared with every one above it, so in `damp`, `Damp`, `damp` both later lines are mistakes.
@@ -32,7 +35,7 @@ None.
 - A place can't name itself as its partner or companion, or have two `provides`, `blocks` or `holds` lines for one condition.
 - A plan is UTF-8, and its statements can't hold control characters other than tabs. Lines may end in LF, CR LF, CR or any of Unicode's other line breaks, and so does a comment.
 - Form feeds at the start of a line, however many, add no line. One after any other text, even a space, ends its line.
-- Any kind of space separates words, including a no-break one.
+- Any kind of space separates words, including a no-break one, and counts as one in indentation.
 - A plan is refused if its waits and holds add up to more than 2^63 - 1 minutes. `wait until 6:00` counts as `wait 6h` does, however little of it is left to wait. An allowance doesn't count, but each of its times has the same limit.
 - A place doesn't get a condition that it provides or holds itself.
 - A reserve fills and drains whether or not anything is inside. Opening a place leaves its reserve as it is, but what's set down beside it is no longer served.

@@ -79,8 +79,21 @@ Left waiting
 
 ## The language
 
-Each line is one statement, and belongs to the nearest place that's declared above it. Indentation
-is only for the reader.
+Each line is one statement, and belongs to the nearest place that's declared above it. Only `in` puts
+one place in another.
+
+**Indentation.** A place's declaration is *nested* if it's indented further than at least one place's
+declaration above it. Each statement that belongs to a nested declaration has to be indented further
+than that declaration, or it's *misplaced*, and the plan is refused:
+
+    site yard
+      artwork bust in yard
+        avoids rain
+      provides rain  # Misplaced: it belongs to the bust. The yard's lines go above the bust.
+
+`condition` lines, comments and blank lines may be indented anyhow. Each space or tab before the
+first word counts as one, so don't mix them: a tab is less than two spaces, however wide it looks.
+Form feeds at the start of a line add no indentation.
 
 **Comments.** A line whose first word begins with `#` is all comment. After a statement, a comment
 begins only at a `#` that stands alone as a word, and may hold any words. Any other word in a
@@ -234,11 +247,12 @@ orders in which its moves could have come.
   and name that its line gives, and starts where that line says.
 - A statement keeps all its words up to a `#` that stands alone, and isn't accepted if one of them
   begins with `#`.
+- An accepted plan has no misplaced line, going by the indentation that was counted.
 
-The rest of reading is only tested. That includes splitting the text into lines and words, and
-reading each step, time, condition, need, allowance and hold, with the places that it's about. It
-also includes accepting a good plan, refusing other mistakes, such as two conditions that differ only
-in capitals, and the messages for them.
+The rest of reading is only tested. That includes splitting the text into lines and words, counting
+indentation, and reading each step, time, condition, need, allowance and hold, with the places that
+it's about. It also includes accepting a good plan, refusing other mistakes, such as two conditions
+that differ only in capitals, and the messages for them.
 
 **The command** is proved to print the whole report of the plan that it read, and to exit with 0 for
 the all clear and 1 otherwise, unless it exits with 3. A plan that's refused gets 2, and no report.

@@ -2,7 +2,7 @@ import ./parser
 
 // Whether a plan's first need is met at the start. Semicolons separate its lines.
 fn starts_met(lines: Str) -> Bool {
-  plan = parser.parse("condition cool\ncondition dry\n" + lines.replace(";", "\n"))
+  plan = parser.parse("condition cool\ncondition dry\n" + lines.replace("; ", "\n"))
   check(plan, plan.start, reserves.at_start(plan), 0, plan.needs[0]).is_met
 }
 

@@ -1,5 +1,5 @@
 // Reads a plan. Each line is one statement, which its first word identifies, and belongs to the
-// nearest declaration above it. Indentation means nothing.
+// nearest declaration above it. Indentation can't change that, but mustn't suggest otherwise.
 import unicode
 import ./capitals
 import ./minutes { Minutes }
@@ -34,6 +34,12 @@ type Parser {
 }
 
 const reserved_words: List<Text> = ["anyone", "in", "not", "outside"]
+
+// The first words of the statements that belong to a place.
+const place_verbs: List<Text> = [
+  "admit", "avoids", "blocks", "enter", "holds", "leave", "needs", "open", "provides", "release",
+  "wait", "yield",
+]
 
 pub fn parse(text: Str) -> Plan {
   // There's something to rehearse.
@@ -112,27 +118,35 @@ fn read_plan(lines: [Line]) -> Plan {
   }
 
   // No statement belongs to one place while it looks like another's.
-  claim if succeeds {
-    every owner in 0..lines.size {
-      every at in owner + 1..lines.size { not is_misplaced(lines, owner, at) }
-    }
-  }
+  claim if succeeds { are_well_placed(lines, lines.size) }
 
   conditions = find_conditions(lines)
   spellings = conditions.keys().group_by(name => capitals.key(name))
   var parser = Parser { declarations: find_declarations(lines), conditions, spellings }
+  misplaced = find_misplaced(lines)
   var mistakes = List<Mistake>()
   spec declarations = parser.declarations
   for index, line in lines {
     invariant identical(parser.declarations, declarations)
     invariant has_reached(parser.plan, declarations, index)
     invariant if mistakes.is_empty() { are_as_declared(parser.plan, lines[..index]) }
+    invariant if mistakes.is_empty() {
+      every at in 0..index { is_recognized(lines[at].words) and not misplaced.has(at) }
+    }
+
+    invariant if mistakes.is_empty() {
+      every at in 0..index { not lines[at].words.any(word => word.starts_with("#")) }
+    }
 
     words = line.words
     if words.is_empty() { continue }
     source = Source { line: index + 1, text: words.join(" ") }
-    var fault: BadLine? = none
-    parser.read_line(words, source) catch e { fault = e }
+
+    // A misplaced line isn't read, so that it can't clash with the place's own lines.
+    var fault: BadLine? = misplaced.get(index)
+    if fault is none {
+      parser.read_line(words, source) catch e { fault = e }
+    }
 
     // A line with a stray `#` is read all the same, since other lines need what it declares.
     if (stray_hash(words) else fault) is some(bad) {
@@ -189,9 +203,54 @@ fn find_conditions(lines: [Line]) -> Map<Text, Int> {
   conditions
 }
 
+// A statement that's indented no further than its nested declaration looks like an outer place's.
+// Returns the fault of each, by its index.
+fn find_misplaced(lines: [Line]) -> Map<Int, BadLine> {
+  claim every at, _ in result {
+    lines.get(at) is some(line) and line.words.size > 0 and not is_declaration(line.words)
+  }
+
+  claim if result.is_empty() and every line in lines { is_recognized(line.words) } {
+    are_well_placed(lines, lines.size)
+  }
+
+  var faults = Map<Int, BadLine>()
+  var outermost = Int.max_value()  // The least indentation of any declaration so far.
+  var nested: Size? = none         // The index of the latest declaration, if it's nested.
+  for index, line in lines {
+    invariant if nested is some(owner) { owner < index }
+    invariant every at in 0..index {
+      if is_declaration(lines[at].words) { outermost <= lines[at].indent }
+    }
+
+    invariant if faults.is_empty() and every at in 0..index { is_recognized(lines[at].words) } {
+      are_well_placed(lines, index) and every owner in 0..index {
+        if is_nested(lines, owner) and reaches_to(lines, owner, index) { nested == owner }
+      }
+    }
+
+    verb = line.words.first() else continue
+    if Kind.from_name(verb) is not none {
+      nested = none
+      if line.words.size == 1 { continue }  // With no name, it declares no place.
+      if line.indent > outermost { nested = index } else { outermost = line.indent }
+    } else if nested is some(owner)
+        and line.indent <= lines[owner].indent
+        and place_verbs.has(verb) {
+      name = lines[owner].words[1]
+      faults[index] = BadLine {
+        message: "this line belongs to `{name}`, so indent it further or move it",
+      }
+    }
+  }
+
+  faults
+}
+
 fn Parser.read_line(edit self, words: [Str], source: Source) {
   claim identical(@declarations, old @declarations)
   claim keeps_places(old @plan, @plan)
+  claim if succeeds { is_recognized(words) }
 
   // A name's first declaration adds its place, even if it's faulty, and no other line adds one.
   spec next = old @plan.parties.size
@@ -451,6 +510,10 @@ spec fn is_declaration(words: [Str]) -> Bool {
   words.size >= 2 and Kind.from_name(words[0]) is not none
 }
 
+spec fn is_recognized(words: [Str]) -> Bool {
+  words.size == 0 or is_declaration(words) or words[0] == "condition" or place_verbs.has(words[0])
+}
+
 spec fn is_nested(lines: [Line], at: Int) -> Bool {
   require 0 <= at < lines.size
 
@@ -459,15 +522,30 @@ spec fn is_nested(lines: [Line], at: Int) -> Bool {
   }
 }
 
+// No place is declared between these two lines.
+spec fn reaches_to(lines: [Line], owner: Int, end: Int) -> Bool {
+  require 0 <= owner < end <= lines.size
+
+  every at in owner + 1..end { not is_declaration(lines[at].words) }
+}
+
 // Line `at` is a statement of the nested declaration `owner`, and is indented no further.
 spec fn is_misplaced(lines: [Line], owner: Int, at: Int) -> Bool {
   require 0 <= owner < at < lines.size
 
   is_nested(lines, owner)
-    and (every below in owner + 1..at + 1 { not is_declaration(lines[below].words) })
+    and reaches_to(lines, owner, at + 1)
     and lines[at].words.first() is some(verb)
     and verb != "condition"
     and lines[at].indent <= lines[owner].indent
+}
+
+spec fn are_well_placed(lines: [Line], end: Int) -> Bool {
+  require end <= lines.size
+
+  every at in 0..end {
+    every owner in 0..at { not is_misplaced(lines, owner, at) }
+  }
 }
 
 spec fn is_named(plan: Plan, place: Int, name: [u8]) -> Bool {

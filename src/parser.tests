@@ -335,7 +335,10 @@ test "spacing, comments and line endings change nothing" (seed: Int) {
     gap = [" ", "\t", " \t  ", "\u{a0}", " \u{3000}"][rng.below(5)]
     comment = ["", " #", " # crate t0 # in t1", "\t#\u{a0}\u{1b} #é"][rng.below(4)]
     end = ["\n", "\r\n", "\r", "\u{b}", "\u{85}", "\u{2028}", "\u{2029}"][rng.below(7)]
-    messy += gap.repeat(rng.below(2)) + line.replace(" ", gap) + comment + end
+
+    // No gap is over four wide, so nothing is misplaced.
+    depth = rng.below(2) + if Kind.from_name(line.cut(' ').0) is none { 5 } else { 0 }
+    messy += gap.repeat(depth) + line.replace(" ", gap) + comment + end
   }
 
   read = parse(messy)
@@ -346,6 +349,31 @@ test "spacing, comments and line endings change nothing" (seed: Int) {
 
 fn misplaced(line: Int, owner: Str) -> Text {
   "{line}: this line belongs to `{owner}`, so indent it further or move it"
+}
+
+const yard = "condition rain\nsite yard\n  artwork bust in yard"
+
+test "a misplaced line gets one message, and no other line is faulted because of it" {
+  line = each("provides rain", "holds rain for 1h", "wait 9223372036854775807m", "release bust")
+  expect mistakes_in("{yard}\n  {line}\n    blocks rain\n    wait 1m") == [misplaced(4, "bust")]
+}
+
+test "a stray # or an unknown first word matters more than indentation" {
+  expect mistakes_in("{yard}\n  crat case") == ["4: no statement begins with `crat`"]
+  expect mistakes_in("{yard}\n  provides #rain")
+    == ["4: `#rain` can't be a name, and a comment needs a space after its `#`"]
+}
+
+test "a faulty declaration can be nested, unless it has no name" {
+  expect mistakes_in("{yard}\n  crate bust\n  wait 1m")
+    == ["4: `bust` is already declared, on line 3", misplaced(5, "bust")]
+  expect mistakes_in("{yard}\n{each("", "  ")}crate\n  wait 1m")
+    == ["4: expected `crate NAME` or `crate NAME in PLACE`"]
+}
+
+test "indentation puts no place in another" {
+  plan = parse("site yard\n  crate case\n    enter yard")
+  expect plan.start.holders == [none, none] and actions(plan.parties[1]) == [:enter(0)]
 }
 
 test "however a plan is indented, just its misplaced lines are faulted" (seed: Int) {

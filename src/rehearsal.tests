@@ -3,7 +3,7 @@ import ./model
 import ./parser
 
 // Plans here are written with semicolons between their lines.
-fn read(lines: Str) -> Plan { parser.parse(lines.replace(";", "\n")) }
+fn read(lines: Str) -> Plan { parser.parse(lines.replace("; ", "\n")) }
 
 fn moves_of(lines: Str) -> List<Text> {
   plan = read(lines)

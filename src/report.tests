@@ -4,7 +4,7 @@ import ./rehearsal
 
 // Returns the lines under one title. The plan is written with semicolons between its lines.
 fn section_of(title: Str, lines: Str) -> List<Text> {
-  plan = parser.parse(lines.replace(";", "\n"))
+  plan = parser.parse(lines.replace("; ", "\n"))
   text = describe(plan, rehearsal.rehearse(plan))
   body = text.cut_text("{title}\n").1 else return []
   body.cut_text("\n\n").0.lines().map(line => "{line.trim()}")

@@ -1,7 +1,7 @@
 import ./parser
 
 // Plans here are written with semicolons between their lines.
-fn read(lines: Str) -> Plan { parser.parse("condition cool\n" + lines.replace(";", "\n")) }
+fn read(lines: Str) -> Plan { parser.parse("condition cool\n" + lines.replace("; ", "\n")) }
 
 fn levels(reserves: [Reserve], time: Minutes) -> List<Int> {
   reserves.map(reserve => reserve.level_at(time))
