@@ -123,3 +123,16 @@ expect_summary 1 \
 expect_lines 60000 ':30  move [0-9]*  *anna enters store$'
 expect_lines 60000 ':35  move [0-9]*  *anna leaves store$'
 expect_lines 60000 '^  anna comes to `wait until \([0-9]*\):00` (line [0-9]*) at \1:30, 30m late$'
+
+# 100,000 nested crates are each on a page of their own. Then each has its line misplaced.
+awk 'BEGIN {
+  print "\fsite store"
+  for (i = 0; i < 100000; i++) print "\f\f  crate c" i " in store\n    blocks damp"
+  print "condition damp"
+}' > nest
+cp nest plan
+expect_summary 0 '0 moves, ending at 0:00: no breaches, nobody left waiting.'
+sed 's/^    /  /' nest > plan
+expect_summary 2 '' 2> err
+[ "$(wc -l < err)" -eq 100000 ]
+grep -q '^rehearse: line 200001: this line belongs to `c99999`' err
