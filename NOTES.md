@@ -38,12 +38,11 @@ None.
 - Any kind of space separates words, including a no-break one, and counts as one in indentation.
 - A plan is refused if its waits and holds add up to more than 2^63 - 1 minutes. `wait until 6:00` counts as `wait 6h` does, however little of it is left to wait. An allowance doesn't count, but each of its times has the same limit.
 - A place doesn't get a condition that it provides or holds itself.
-- A reserve fills and drains whether or not anything is inside. Opening a place leaves its reserve as it is, but what's set down beside it is no longer served.
+- A reserve fills and drains whether or not anything is inside. What's set down beside an opened place is no longer served.
 - A `hold` row names the nearest place around the need that holds the condition, since that one's reserve is the last to run out.
 - The clock runs on only when nothing can move. The ending time includes waits after the last move.
 - A place that's stuck before it comes to a set time is left waiting, and hasn't missed that time.
 - A consent that's never used counts as being left waiting.
 - A lapse that's too long still counts toward its line's total. Once the total is over `in all`, every later lapse is a breach, even one of a moment.
-- A need that's restored for only a moment has two lapses, and each is measured against `at a time` alone.
 - A section of the report with nothing to say is left out.
 - A need that's written twice is checked, and its breaches counted, twice. Each line has its own allowance and its own total.

@@ -155,6 +155,9 @@ below aren't steps: they apply for the whole journey, and needs are checked at t
 every move and whenever a reserve runs out. A broken condition is reported, and doesn't stop the
 journey.
 
+Not every second spelling is caught. `humidité` and `HUMIDITE` are accepted as two conditions, and so
+are `STOẞ` and `STOSS`.
+
 | Line | Meaning |
 |-|-|
 | `provides C` | whatever is inside this place has C, at any depth |
@@ -180,6 +183,9 @@ allowance, if it's longer than `at a time`, if it and the line's earlier lapses 
 `in all`, or if it's never restored. Otherwise it's *allowed*, and doesn't count in the report's
 last line or the exit code. So `except 0m at a time` allows only lapses of a moment.
 
+A moment's return restarts `at a time`, so add `in all`. Otherwise `except 15m at a time` allows half
+an hour outside, with a moment indoors halfway through.
+
 A need with any breach is listed under "Broken conditions", with all its lapses. One that has only
 allowed lapses is listed just after that:
 
@@ -198,6 +204,7 @@ what's inside, at any depth, unless it's blocked further in.
   It may come from another reserve, so an inner crate refills while the outer one drains.
 - While the place doesn't, the reserve drains minute for minute, and the contents have the condition
   until it's empty. It runs out before that minute's moves.
+- Opening a place leaves its reserve as it is, so a crate loses none of its climate at an inspection.
 - Holds change no move, custody history or ending time. After the ending time everything stays where
   it is, and reserves go on filling and draining. What follows is reported and judged too, so a plan
   that leaves a need depending on a reserve doesn't get the all clear.

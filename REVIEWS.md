@@ -1,5 +1,8 @@
 # Reviews
 
+The owner has settled questions 1 to 11 below. Numbers 1, 7, 8 and 11 were fixed, and the rest stand
+as limits that README.md gives.
+
 ## 2027-01-08, at 57511f9
 **No bug found.** These were tried on the built program:
 
