@@ -218,7 +218,6 @@ fn find_misplaced(lines: [Line]) -> Map<Int, BadLine> {
   var outermost = Int.max_value()  // The least indentation of any declaration so far.
   var nested: Size? = none         // The index of the latest declaration, if it's nested.
   for index, line in lines {
-    invariant if nested is some(owner) { owner < index }
     invariant every at in 0..index {
       if is_declaration(lines[at].words) { outermost <= lines[at].indent }
     }

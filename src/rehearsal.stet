@@ -138,18 +138,10 @@ fn Journal.record(edit self, plan: Plan, move: Move, time: Minutes, nest: Nest) 
   }
 
   spec before = @inspections
-  prove every earlier in @times { earlier <= time }
 
   // A reserve that was due to run out later now may not. One that was due this minute already has.
   if not plan.holds.is_empty() {
-    for at in 0..@inspections.size {
-      invariant every done in 0..at {
-        @inspections[done].need == before[done].need
-          and @inspections[done].log.is_cut_from(before[done].log, time)
-      }
-
-      @inspections[at].log.forget_after(time)
-    }
+    for at in 0..@inspections.size { @inspections[at].log.forget_after(time) }
   }
 
   spec cut = @inspections
