@@ -938,3 +938,239 @@ test "indentation is free but for the statements of a nested declaration" with s
     expect run_command("", input: plan) == CommandResult { exit_code: 1, stdout }
   })
 }
+
+test "a crate that's opened at customs keeps its reserve" with scenarios {
+  plan = """
+    condition climate
+    site terminal
+      provides climate
+      release case
+    crate case in terminal
+      holds climate for 2h
+      leave terminal
+      yield to officer
+      admit tray
+      enter truck
+    crate tray in case
+      wait until tray not in case
+      wait 10m
+      enter case
+    artwork icon in tray
+      needs climate except 15m at a time
+    person officer
+      wait 30m
+      open case
+    vehicle truck
+      provides climate
+      wait until 1:59
+      admit case
+    """
+  stdout = """
+    Moves
+      0:00  move 1  case leaves terminal
+      0:30  move 2  officer opens case
+      0:40  move 3  tray enters case
+      1:59  move 4  case enters truck
+
+    Custody of icon
+      0:00  start   in tray in case in terminal
+      0:00  move 1  in tray in case
+      0:30  move 2  in tray
+      0:40  move 3  in tray in case
+      1:59  move 4  in tray in case in truck
+
+    Allowed lapses
+      icon needs climate except 15m at a time (line 16)
+        0:30  move 2  broken when officer opens case
+        0:40  move 3  restored when tray enters case, 10m later (10m in all, allowed)
+
+    4 moves, ending at 1:59: no breaches, nobody left waiting.
+
+    """
+  scenarios.run(main, autostart: false, files: [("customs.plan", plan)], () => {
+    expect run_command("customs.plan") == CommandResult { stdout }
+  })
+}
+
+test "each place that's left waiting is given its own reason" with scenarios {
+  plan = """
+    site store
+      release anyone
+      release anyone
+    crate case in store
+      enter truck
+    vehicle truck
+      admit anna
+    person anna in store
+      leave store
+      wait until case in truck
+      wait until 0:00
+    """
+  stdout = """
+    Moves
+      0:00  move 1  anna leaves store
+
+    Left waiting
+      store is stuck at `release anyone` (line 3)
+        nobody within reach is asking
+      case is stuck at `enter truck` (line 5)
+        out of reach: case is in store, and truck is outside
+      truck is stuck at `admit anna` (line 7)
+        anna is at `wait until case in truck` (line 10)
+      anna is stuck at `wait until case in truck` (line 10)
+        case is in store
+
+    1 move, ending at 0:00: no breaches, 4 left waiting.
+
+    """
+  with_tool(() => {
+    expect run_command("", input: plan) == CommandResult { exit_code: 1, stdout }
+  })
+}
+
+test "a need for a companion counts the walls around both, and takes a shared roof" with scenarios {
+  plan = """
+    vehicle ferry
+    site lounge in ferry
+      admit anna
+    vehicle truck in ferry
+      release anna
+    crate case in truck
+    artwork nude in case
+      needs anna within 2 walls
+      needs anna within 3 walls
+    person anna in truck
+      leave truck
+      wait 5m
+      enter lounge
+    person ben
+      needs ferry within 9 walls
+    """
+  stdout = """
+    Moves
+      0:00  move 1  anna leaves truck
+      0:05  move 2  anna enters lounge
+
+    Custody of nude
+      0:00  start  in case in truck in ferry
+
+    Broken conditions
+      nude needs anna within 2 walls (line 8)
+        0:05  move 2  broken when anna enters lounge, and never restored
+      ben needs ferry within 9 walls (line 15)
+        0:00  start  broken, and never restored
+
+    2 moves, ending at 0:05: 2 breaches, nobody left waiting.
+
+    """
+  with_tool(() => {
+    expect run_command("", input: plan) == CommandResult { exit_code: 1, stdout }
+  })
+}
+
+test "a cue may be that something has gone, and the last wait counts toward the ending time"
+    with scenarios {
+  plan = """
+    site store
+      release case
+      admit case
+      wait until 2:00
+      open case
+    crate case in store
+      wait 1h
+      leave store
+      enter store
+      yield to anyone
+    artwork bust in case
+    person guard in store
+      wait until bust not in store
+      wait 2h
+    """
+  stdout = """
+    Moves
+      1:00  move 1  case leaves store
+      1:00  move 2  case enters store
+      2:00  move 3  store opens case
+
+    Custody of bust
+      0:00  start   in case in store
+      1:00  move 1  in case
+      1:00  move 2  in case in store
+      2:00  move 3  in store
+
+    3 moves, ending at 3:00: no breaches, nobody left waiting.
+
+    """
+  with_tool(() => {
+    expect run_command("", input: plan) == CommandResult { exit_code: 0, stdout }
+  })
+}
+
+test "a need that's written twice is judged twice, each against its own total" with scenarios {
+  plan = """
+    condition cool
+    site store
+      provides cool
+      release van
+      admit van
+      release van
+      admit van
+    vehicle van in store
+      needs cool except 10m in all
+      needs cool except 10m in all
+      leave store
+      wait 11m
+      enter store
+      leave store
+      enter store
+    """
+  stdout = """
+    Moves
+      0:00  move 1  van leaves store
+      0:11  move 2  van enters store
+      0:11  move 3  van leaves store
+      0:11  move 4  van enters store
+
+    Broken conditions
+      van needs cool except 10m in all (line 9)
+        0:00  move 1  broken when van leaves store
+        0:11  move 2  restored when van enters store, 11m later (11m in all, too long)
+        0:11  move 3  broken when van leaves store
+        0:11  move 4  restored when van enters store, a moment later (11m in all, too long)
+      van needs cool except 10m in all (line 10)
+        0:00  move 1  broken when van leaves store
+        0:11  move 2  restored when van enters store, 11m later (11m in all, too long)
+        0:11  move 3  broken when van leaves store
+        0:11  move 4  restored when van enters store, a moment later (11m in all, too long)
+
+    4 moves, ending at 0:11: 4 breaches, nobody left waiting.
+
+    """
+  with_tool(() => {
+    expect run_command("", input: plan) == CommandResult { exit_code: 1, stdout }
+  })
+}
+
+test "a stray # is reported in place of a misplaced line" with scenarios {
+  plan = "condition rain\nsite yard\n  artwork bust in yard\n  provides #rain\n"
+  with_tool(() => {
+    expect run_command("", input: plan)
+      == refusal("line 4: `#rain` can't be a name, and a comment needs a space after its `#`")
+  })
+}
+
+test "a misplaced line is reported in place of an unknown name" with scenarios {
+  plan = "site yard\n  artwork bust in yard\n  release nobody\n"
+  with_tool(() => {
+    expect run_command("", input: plan)
+      == refusal("line 3: this line belongs to `bust`, so indent it further or move it")
+  })
+}
+
+test "a wait that takes the waits and holds over their limit is refused" with scenarios {
+  plan = "condition dry\ncrate case\n  holds dry for 1m\n  wait 9223372036854775807m\n"
+  with_tool(() => {
+    expect run_command("", input: plan)
+      == refusal("line 4: the waits and holds add up to more than the clock can count")
+  })
+}
