@@ -1,6 +1,7 @@
 import random
+import unicode
 import ./model
-import ./plan { Party }
+import ./plan { Action, Allowance, Cue, Kind, Party }
 
 fn actions(party: Party) -> List<Action> { party.script.map(step => step.action) }
 
