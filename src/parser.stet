@@ -1,6 +1,6 @@
 // Reads a plan, or lists its mistakes. The modules in parser/ each do one part of that.
-import ./parser/indentation { are_well_placed, find_misplaced, is_recognized }
-import ./parser/lines { BadLine, Line, as_seen, is_declaration, lines_of }
+import ./parser/indentation { are_well_placed, find_misplaced }
+import ./parser/lines { BadLine, Line, as_seen, is_declaration, is_recognized, lines_of }
 import ./parser/names { find_declarations }
 import ./parser/statements { Parser, has_reached, is_as_declared, is_named }
 import ./plan { Plan, Source }
@@ -71,7 +71,7 @@ fn read_plan(lines: [Line]) -> Plan {
     // A misplaced line isn't read, so that it can't clash with the place's own lines.
     var fault: BadLine? = misplaced.get(index)
     if fault is none {
-      parser.read_line(words, source) catch e { fault = e }
+      parser.read_line(line, source) catch e { fault = e }
     }
 
     // A line with a stray `#` is read all the same, since other lines need what it declares.

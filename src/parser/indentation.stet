@@ -1,12 +1,5 @@
 // Judges indentation. It can't change which place a line belongs to, but mustn't suggest otherwise.
-import ../plan { Kind }
-import ./lines { BadLine, Line, is_declaration }
-
-// The first words of the statements that belong to a place.
-const place_verbs: List<Text> = [
-  "admit", "avoids", "blocks", "enter", "holds", "leave", "needs", "open", "provides", "release",
-  "wait", "yield",
-]
+import ./lines { BadLine, Line, is_declaration, is_recognized }
 
 spec fn is_nested(lines: [Line], at: Int) -> Bool {
   require 0 <= at < lines.size
@@ -42,10 +35,6 @@ pub spec fn are_well_placed(lines: [Line], end: Int) -> Bool {
   }
 }
 
-pub spec fn is_recognized(words: [Str]) -> Bool {
-  words.size == 0 or is_declaration(words) or words[0] == "condition" or place_verbs.has(words[0])
-}
-
 // A statement that's indented no further than its nested declaration looks like an outer place's.
 // Returns the fault of each, by its index.
 pub fn find_misplaced(lines: [Line]) -> Map<Int, BadLine> {
@@ -71,18 +60,19 @@ pub fn find_misplaced(lines: [Line]) -> Map<Int, BadLine> {
       }
     }
 
-    verb = line.words.first() else continue
-    if Kind.from_name(verb) is not none {
-      nested = none
-      if line.words.size == 1 { continue }  // With no name, it declares no place.
-      if line.indent > outermost { nested = index } else { outermost = line.indent }
-    } else if nested is some(owner)
-        and line.indent <= lines[owner].indent
-        and place_verbs.has(verb) {
-      name = lines[owner].words[1]
-      faults[index] = BadLine {
-        message: "this line belongs to `{name}`, so indent it further or move it",
+    match line.role() {
+      :declaration(_, _) => {
+        nested = if line.indent > outermost { index } else { none }
+        outermost = min(outermost, line.indent)
       }
+      :nameless(_) => nested = none
+      :statement(_) => if nested is some(owner) and line.indent <= lines[owner].indent {
+        name = lines[owner].words[1]
+        faults[index] = BadLine {
+          message: "this line belongs to `{name}`, so indent it further or move it",
+        }
+      }
+      :blank | :condition | :unknown => {}
     }
   }
 

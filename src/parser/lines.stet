@@ -1,4 +1,4 @@
-// Splits a plan's text into lines, and each line into words.
+// Splits a plan's text into lines of words, and tells what sort of line each is.
 import unicode
 import ../plan { Kind }
 
@@ -58,6 +58,49 @@ fn statement_of(line: Str) -> List<Str> {
   words
 }
 
+// The first word of a statement that belongs to a place.
+pub type Keyword =
+  | admit
+  | avoids
+  | blocks
+  | enter
+  | holds
+  | leave
+  | needs
+  | open
+  | provides
+  | release
+  | wait
+  | yield
+
+// What a line sets out to be. The rest of it may still be faulty.
+pub type Role =
+  | blank
+  | declaration(kind: Kind, name: Str)
+  | nameless(Kind)  // A kind alone declares no place, but it does end the place above.
+  | condition
+  | statement(Keyword)
+  | unknown
+
+pub inline fn Line.role(self) -> Role {
+  claim (result is :declaration(_, _)) == is_declaration(@words)
+
+  first = @words.first() else return :blank
+  if Kind.from_name(first) is some(kind) {
+    return if @words.size > 1 { :declaration(kind, @words[1]) } else { :nameless(kind) }
+  }
+
+  if Keyword.from_name(first) is some(keyword) { return :statement(keyword) }
+  if first == "condition" { :condition } else { :unknown }
+}
+
 pub spec fn is_declaration(words: [Str]) -> Bool {
   words.size >= 2 and Kind.from_name(words[0]) is not none
+}
+
+pub spec fn is_recognized(words: [Str]) -> Bool {
+  words.size == 0
+    or is_declaration(words)
+    or words[0] == "condition"
+    or Keyword.from_name(words[0]) is not none
 }

@@ -1,6 +1,5 @@
 // Finds the names that a plan declares, so that a line can use one that's declared further down.
 import ../nest { Place }
-import ../plan { Kind }
 import ./lines { Line, is_declaration }
 
 pub data Declaration { place: Place, line: Int }
@@ -31,8 +30,7 @@ pub fn find_declarations(lines: [Line]) -> Map<Text, Declaration> {
         and lines[declared.line - 1].words[1] == name
     }
 
-    [kind, name, ..] = line.words else continue
-    if Kind.from_name(kind) is not none and not declarations.has(name) {
+    if line.role() is :declaration(_, name) and not declarations.has(name) {
       declarations[name] = Declaration { place: declarations.size, line: index + 1 }
     }
   }
@@ -45,6 +43,9 @@ pub fn find_conditions(lines: [Line]) -> Map<Text, Int> {
   var conditions = Map<Text, Int>()
   for index, line in lines {
     ["condition", name, ..] = line.words else continue
+
+    // `condition damp #12` is refused for its `#12`, but it still declares `damp`. Otherwise every
+    // line about damp would be faulted too.
     if line.words.size == 2 or line.words[2].starts_with("#") {
       _ = conditions.get_or_insert(name, index + 1)
     }

@@ -4,8 +4,7 @@ import ./capitals
 import ../minutes { Minutes }
 import ../nest { Place }
 import ../plan { Action, Allowance, Cue, Demand, Hold, Kind, Need, Partner, Plan, Source, Step }
-import ./indentation { is_recognized }
-import ./lines { BadLine, Line, is_declaration }
+import ./lines { BadLine, Keyword, Line, is_declaration, is_recognized }
 import ./names { Declaration, find_conditions, find_declarations }
 
 // Who the lines being read belong to. It's unknown under a declaration that added no place.
@@ -67,7 +66,9 @@ spec fn keeps_places(before: Plan, after: Plan) -> Bool {
   }
 }
 
-pub fn Parser.read_line(edit self, words: [Str], source: Source) {
+pub fn Parser.read_line(edit self, line: Line, source: Source) {
+  spec words = line.words
+
   claim identical(@declarations, old @declarations)
   claim keeps_places(old @plan, @plan)
   claim if succeeds { is_recognized(words) }
@@ -81,21 +82,16 @@ pub fn Parser.read_line(edit self, words: [Str], source: Source) {
   spec was_in_step = has_reached(old @plan, old @declarations, source.line - 1)
   claim if succeeds and is_declaration(words) and was_in_step { is_as_declared(@plan, next, words) }
 
-  verb = words[0]
-  rest = words[1..]
-  if Kind.from_name(verb) is some(kind) {
-    @declare(kind, rest, source.line)
-  } else {
-    match verb {
-      "condition" => @check_spelling(one_word(rest, "`condition NAME`"), source.line)
-      "provides" | "blocks" => @read_effect(verb, rest)
-      "holds" => @read_hold(rest)
-      "needs" | "avoids" => @read_need(verb, rest, source)
-      else => {
-        action = @read_action(verb, rest)
-        if @current() is some(place) { @plan.add_step(place, Step { action, source }) }
-      }
+  match line.role() {
+    :blank => {}
+    :declaration(kind, name) => @declare(kind, name, line.words[2..], source.line)
+    :nameless(kind) => {
+      @owner = :unknown
+      fail expected_declaration(kind)
     }
+    :condition => @check_spelling(one_word(line.words[1..], "`condition NAME`"), source.line)
+    :statement(keyword) => @read_statement(keyword, line.words[1..], source)
+    :unknown => fail BadLine { message: "no statement begins with `{line.words[0]}`" }
   }
 
   // The report prints names and quotes lines, so they mustn't be able to steer a terminal.
@@ -104,10 +100,8 @@ pub fn Parser.read_line(edit self, words: [Str], source: Source) {
   }
 }
 
-fn Parser.declare(edit self, kind: Kind, words: [Str], line: Int) {
-  usage = expected("`{kind.name} NAME` or `{kind.name} NAME in PLACE`")
+fn Parser.declare(edit self, kind: Kind, name: Str, words: [Str], line: Int) {
   @owner = :unknown
-  name = words.first() else fail usage
   first = @declaration(name)
   if first.line != line {
     fail BadLine { message: "`{name}` is already declared, on line {first.line}" }
@@ -115,7 +109,7 @@ fn Parser.declare(edit self, kind: Kind, words: [Str], line: Int) {
 
   // Even a faulty declaration adds its place, so that the lines below it are judged fairly.
   @owner = :known(first.place)
-  holder = @read_holder(words[1..], line, usage) catch e {
+  holder = @read_holder(kind, words, line) catch e {
     @plan.add_place(name, kind, none)
     fail e
   }
@@ -126,15 +120,19 @@ fn Parser.declare(edit self, kind: Kind, words: [Str], line: Int) {
   }
 }
 
-fn Parser.read_holder(self, words: [Str], line: Int, usage: BadLine) -> Place? {
+fn Parser.read_holder(self, kind: Kind, words: [Str], line: Int) -> Place? {
   if words.is_empty() { return none }
-  ["in", name] = words else fail usage
+  ["in", name] = words else fail expected_declaration(kind)
   holder = @declaration(name)
   if holder.line >= line {
     fail BadLine { message: "`{name}` has to be declared above what it holds" }
   }
 
   holder.place
+}
+
+fn expected_declaration(kind: Kind) -> BadLine {
+  expected("`{kind.name} NAME` or `{kind.name} NAME in PLACE`")
 }
 
 // If `damp` and `Damp` were both conditions, providing one wouldn't harm what avoids the other.
@@ -150,11 +148,33 @@ fn Parser.check_spelling(self, name: Str, line: Int) {
   }
 }
 
-fn Parser.read_effect(edit self, verb: Str, words: [Str]) {
-  condition = @condition(one_word(words, "`{verb} CONDITION`"))
+// Reads the words after a keyword. A statement is either a step, or applies for the whole journey.
+fn Parser.read_statement(edit self, keyword: Keyword, words: [Str], source: Source) {
+  action: Action = match keyword {
+    :provides | :blocks => return @read_effect(keyword, words)
+    :holds => return @read_hold(words)
+    :needs | :avoids => return @read_need(keyword, words, source)
+    :enter => :enter(@other_place(one_word(words, "`enter PLACE`")))
+    :admit => :admit(@partner(one_word(words, "`admit NAME` or `admit anyone`")))
+    :leave => :leave(@other_place(one_word(words, "`leave PLACE`")))
+    :release => :release(@partner(one_word(words, "`release NAME` or `release anyone`")))
+    :open => :open(@other_place(one_word(words, "`open PLACE`")))
+    :yield => {
+      ["to", name] = words else fail expected("`yield to NAME` or `yield to anyone`")
+      :yield_to(@partner(name))
+    }
+    :wait if words.first() == "until" => @read_wait_until(words[1..])
+    :wait => :wait(@read_wait(words))
+  }
+
+  if @current() is some(place) { @plan.add_step(place, Step { action, source }) }
+}
+
+fn Parser.read_effect(edit self, keyword: Keyword, words: [Str]) {
+  condition = @condition(one_word(words, "`{keyword.name} CONDITION`"))
   place = @current() else return
   @check_only_effect(place, condition)
-  if verb == "provides" { @plan.provide(place, condition) } else { @plan.block(place, condition) }
+  if keyword == :provides { @plan.provide(place, condition) } else { @plan.block(place, condition) }
 }
 
 fn Parser.read_hold(edit self, words: [Str]) {
@@ -183,7 +203,7 @@ fn Parser.check_only_effect(self, place: Place, condition: Str) {
   }
 }
 
-fn Parser.read_need(edit self, verb: Str, words: [Str], source: Source) {
+fn Parser.read_need(edit self, keyword: Keyword, words: [Str], source: Source) {
   // The first word is a name, which may itself be `except`.
   end = match words {
     [_, "except", ..] => 1
@@ -191,7 +211,7 @@ fn Parser.read_need(edit self, verb: Str, words: [Str], source: Source) {
     else => words.size
   }
 
-  demand = @read_demand(verb, words[..end])
+  demand = @read_demand(keyword, words[..end])
   allowance = if end < words.size { read_allowance(words[end + 1..]) } else { none }
   if @current() is some(place) { @plan.add_need(Need { place, demand, allowance, source }) }
 }
@@ -218,8 +238,8 @@ fn cut_time(words: [Str]) -> (Minutes, [Str])? {
   (try minutes.parse(words[..end]), words[end..])
 }
 
-fn Parser.read_demand(self, verb: Str, words: [Str]) -> Demand {
-  if verb == "avoids" {
+fn Parser.read_demand(self, keyword: Keyword, words: [Str]) -> Demand {
+  if keyword == :avoids {
     return :absent(@condition(one_word(words, "`avoids CONDITION`")))
   }
 
@@ -229,23 +249,6 @@ fn Parser.read_demand(self, verb: Str, words: [Str]) -> Demand {
   [name, "within", number, "wall" | "walls"] = words else fail usage
   walls = number.parse_digits(10) else fail usage
   :near(@other_place(name), Int.of(walls) else fail usage)
-}
-
-fn Parser.read_action(edit self, verb: Str, words: [Str]) -> Action {
-  match verb {
-    "enter" => :enter(@other_place(one_word(words, "`enter PLACE`")))
-    "admit" => :admit(@partner(one_word(words, "`admit NAME` or `admit anyone`")))
-    "leave" => :leave(@other_place(one_word(words, "`leave PLACE`")))
-    "release" => :release(@partner(one_word(words, "`release NAME` or `release anyone`")))
-    "open" => :open(@other_place(one_word(words, "`open PLACE`")))
-    "yield" => {
-      ["to", name] = words else fail expected("`yield to NAME` or `yield to anyone`")
-      :yield_to(@partner(name))
-    }
-    "wait" if words.first() == "until" => @read_wait_until(words[1..])
-    "wait" => :wait(@read_wait(words))
-    else => fail BadLine { message: "no statement begins with `{verb}`" }
-  }
 }
 
 fn Parser.read_wait(edit self, words: [Str]) -> Minutes {
@@ -265,6 +268,7 @@ fn Parser.read_wait_until(edit self, words: [Str]) -> Action {
   :wait_until(@read_cue(words))
 }
 
+// The message leaves holds out until one has been counted, since the plan may have none.
 fn Parser.count_wait(edit self, length: Minutes) {
   @count_time(length, if @plan.holds.is_empty() { "waits" } else { "waits and holds" })
 }
