@@ -64,28 +64,35 @@ fn read_plan(lines: [Line]) -> Plan {
       every at in 0..index { not lines[at].words.any(word => word.starts_with("#")) }
     }
 
-    words = line.words
-    if words.is_empty() { continue }
-    source = Source { line: index + 1, text: words.join(" ") }
+    if line.words.is_empty() { continue }
 
-    // A misplaced line isn't read, so that it can't clash with the place's own lines.
-    var fault: BadLine? = misplaced.get(index)
-    if fault is none {
-      parser.read_line(line, source) catch e { fault = e }
-    }
+    // A misplaced line isn't read, so that it can't clash with the place's own lines. One with a
+    // stray `#` is, since other lines need what it declares.
+    misplacement = misplaced.get(index)
+    misreading = if misplacement is none { try_reading(edit parser, line, index + 1) } else { none }
 
-    // A line with a stray `#` is read all the same, since other lines need what it declares.
-    if (stray_hash(words) else fault) is some(bad) {
-      mistakes.push(Mistake { line: source.line, message: bad.message })
+    // A line gets one message: the first of these that it has.
+    fault = stray_hash(line) else misplacement else misreading
+    if fault is some(bad) {
+      mistakes.push(Mistake { line: index + 1, message: bad.message })
     }
   }
 
   if not mistakes.is_empty() { fail BadPlan { mistakes } }
+
+  // No line was faulted, so none can be in the map.
+  prove misplaced.is_empty()
   parser.plan
 }
 
+// Adds a line to the plan, or returns what's wrong with it.
+fn try_reading(edit parser: Parser, line: Line, number: Int) -> BadLine? {
+  parser.read_line(line, Source { line: number, text: line.words.join(" ") }) catch e { return e }
+  none
+}
+
 // In `artwork lot #12 in dock`, there's no telling whether `#12` is a comment or part of the name.
-fn stray_hash(words: [Str]) -> BadLine? {
-  stray = try words.first_where(word => word.starts_with("#"))
+fn stray_hash(line: Line) -> BadLine? {
+  stray = try line.words.first_where(word => word.starts_with("#"))
   BadLine { message: "`{stray}` can't be a name, and a comment needs a space after its `#`" }
 }
