@@ -1,6 +1,7 @@
 import ./lapses { Log, Occasion }
 import ./model
 import ./parser
+import ./timeline { Timeline }
 
 // Plans here are written with semicolons between their lines.
 fn read(lines: Str) -> Plan { parser.parse(lines.replace("; ", "\n")) }

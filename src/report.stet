@@ -1,11 +1,12 @@
 // Puts a rehearsal into words.
 import unicode
 import ./inspection { Inspection }
+import ./journal { Custody, Journal }
 import ./lapses { Occasion, Ruling }
 import ./minutes { Minutes, clock }
 import ./nest { Place }
 import ./plan { Need, Plan, Source, Step }
-import ./rehearsal { Custody, Journal, Rehearsal }
+import ./rehearsal { Rehearsal }
 import ./stage { MissedTime, Move, Stage, requested_move }
 
 pub fn describe(plan: Plan, outcome: Rehearsal) -> Text {
