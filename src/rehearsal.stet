@@ -63,7 +63,7 @@ pub fn rehearse(plan: Plan) -> Rehearsal {
   // The journal's moves are just those that were made, and each was agreed and came in its turn.
   claim result.history.follows_rules(plan) and identical(result.history.latest, result.ending)
   claim result.journal.tells(result.history)
-  claim result.journal.times[result.journal.moves.size] <= result.ending.now
+  claim result.journal.latest().time <= result.ending.now
 
   // Nobody's step is skipped, no wait is cut short, and nobody is made to do what they didn't say.
   claim every place in 0..plan.parties.size {
@@ -79,8 +79,8 @@ pub fn rehearse(plan: Plan) -> Rehearsal {
   claim every at, miss in result.missed { not result.missed[..at].has(miss) }
 
   // The journal covers the whole journey, every need and every artwork.
-  claim result.journal.nests[0].holders == plan.start.holders
-  claim result.journal.nests[result.journal.moves.size].holders == result.ending.nest.holders
+  claim result.journal.scenes[0].nest.holders == plan.start.holders
+  claim result.journal.latest().nest.holders == result.ending.nest.holders
   claim result.journal.has_inspected_all(plan) and result.journal.has_tracked_reserves(plan)
   claim result.journal.artworks() == plan.artworks()
 
@@ -128,8 +128,8 @@ pub fn rehearse(plan: Plan) -> Rehearsal {
     invariant every turn in history.turns { turn.before.has_nobody_early(plan) }
     invariant stage.has_nobody_early(plan)
     invariant history.has_misses(plan, missed)
-    invariant stage.is_on_time(plan) and journal.times[journal.moves.size] <= stage.now
-    invariant journal.nests[journal.moves.size].holders == stage.nest.holders
+    invariant stage.is_on_time(plan) and journal.latest().time <= stage.now
+    invariant journal.latest().nest.holders == stage.nest.holders
     decreases stage.steps_left(plan)
 
     spec earlier = missed

@@ -57,6 +57,8 @@ test "a container is opened with its consent, by whoever is beside it or holds i
   expect moves_of("person p; open c; vehicle v; crate c in v; yield to p") == []
 }
 
+fn times(journal: Journal) -> List<Int> { journal.scenes.map(scene => scene.time) }
+
 fn times_of(lines: Str) -> List<Int> {
   journal = rehearse(read(lines)).journal
   List.filled_by(journal.moves.size, index => journal.time_of(index + 1))
@@ -87,7 +89,7 @@ test "a wait until a time ends then, whatever came before it" {
 test "whoever comes late to a time goes on at once, and the clock doesn't run back" {
   lines = "crate a; enter b; wait until 6:00; wait 90m; leave b; wait until 1:00"
   outcome = rehearse(read("{lines}; vehicle b; wait 7h; admit a; release a"))
-  expect outcome.journal.times == [0, 420, 510]
+  expect times(outcome.journal) == [0, 420, 510]
   expect outcome.ending.now == 510 and outcome.waiting.is_empty() and not outcome.went_well()
   expect outcome.missed.map(miss => (miss.due, miss.came)) == [(360, 420), (60, 510)]
 }
@@ -175,7 +177,7 @@ test "holds and allowances change no move, custody history or ending time" (seed
     lines.filter(line => not line.starts_with("holds")).map(line => "{line.cut_text(" except ").0}")
   full = rehearse(parser.parse(lines.join("\n")))
   plain = rehearse(parser.parse(bare.join("\n")))
-  expect full.journal.moves == plain.journal.moves and full.journal.times == plain.journal.times
+  expect full.journal.moves == plain.journal.moves and times(full.journal) == times(plain.journal)
   expect full.journal.custody == plain.journal.custody
   expect full.ending.now == plain.ending.now and full.waiting == plain.waiting
 }
