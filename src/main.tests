@@ -1,113 +1,97 @@
 // These tests run the real main on a simulated machine.
 import server/scenarios { CommandResult, run_command, start_command }
+import ./command/tool { all_clear, refusal, run_plan, run_plan_file, trouble, with_tool }
 import ./model
+
+with scenarios
 
 const loading = "crate case\n  enter truck\nvehicle truck\n  admit case\n"
 
-fn with_tool(scene: fn()) {
-  scenarios.run(main, autostart: false, files: [("loading.plan", loading)], scene)
+test "a plan comes from a file or from standard input" {
+  expected = all_clear(
+    "Moves\n  0:00  move 1  case enters truck\n\n1 move, ending at 0:00: no breaches, nobody left waiting.\n"
+  )
+  expect run_plan_file(loading) == expected
+  expect run_plan(loading) == expected
 }
 
-test "a plan comes from a file or from standard input" with scenarios {
-  expected = CommandResult {
-    stdout: "Moves\n  0:00  move 1  case enters truck\n\n1 move, ending at 0:00: no breaches, nobody left waiting.\n",
-  }
-
-  with_tool(() => {
-    expect run_command("loading.plan") == expected
-    expect run_command("", input: loading) == expected
-    expect run_command("--help").stdout.contains("usage")
-  })
-}
-
-test "the help says that 1 means a breach, since an allowed lapse gets 0" with scenarios {
+test "the help gives the usage, and says just what gets the exit code 1" {
   with_tool(() => {
     help = run_command("--help").stdout
+    expect help.contains("usage")
+    expect help.contains("a missed time or anyone left waiting, and with 2")
+
+    // An allowed lapse is a broken condition, and gets 0.
     expect help.contains("with 1 if there was a breach") and not help.contains("broken")
   })
 }
 
-test "the help says that a missed time gets 1 too" with scenarios {
-  with_tool(() => {
-    expect run_command("--help").stdout.contains("a missed time or anyone left waiting, and with 2")
-  })
+test "anyone left waiting makes the exit code 1" {
+  stdout = """
+    Moves
+      0:00  move 1  case enters truck
+
+    Left waiting
+      truck is stuck at `release case` (line 5)
+        case has nothing more to do
+
+    1 move, ending at 0:00: no breaches, 1 left waiting.
+
+    """
+  expect run_plan(loading + "  release case\n") == trouble(stdout)
 }
 
-test "anyone left waiting makes the exit code 1" with scenarios {
-  with_tool(() => {
-    expect run_command("", input: loading + "  release case\n") == CommandResult {
-      exit_code: 1,
-      stdout: """
-        Moves
-          0:00  move 1  case enters truck
-
-        Left waiting
-          truck is stuck at `release case` (line 5)
-            case has nothing more to do
-
-        1 move, ending at 0:00: no breaches, 1 left waiting.
-
-        """,
-    }
-  })
-}
-
-test "a broken condition makes the exit code 1, though everyone finishes" with scenarios {
+test "a breach makes the exit code 1, though everyone finishes" {
   plan = "condition shelter\n{loading}  provides shelter\nartwork bust in case\n  needs shelter\n"
+  stdout = """
+    Moves
+      0:00  move 1  case enters truck
+
+    Custody of bust
+      0:00  start   in case
+      0:00  move 1  in case in truck
+
+    Broken conditions
+      bust needs shelter (line 8)
+        0:00  start   broken
+        0:00  move 1  restored when case enters truck, a moment later
+
+    1 move, ending at 0:00: 1 breach, nobody left waiting.
+
+    """
+  expect run_plan(plan) == trouble(stdout)
+}
+
+test "a file that's missing makes the exit code 2" {
   with_tool(() => {
-    expect run_command("", input: plan) == CommandResult {
-      exit_code: 1,
-      stdout: """
-        Moves
-          0:00  move 1  case enters truck
-
-        Custody of bust
-          0:00  start   in case
-          0:00  move 1  in case in truck
-
-        Broken conditions
-          bust needs shelter (line 8)
-            0:00  start   broken
-            0:00  move 1  restored when case enters truck, a moment later
-
-        1 move, ending at 0:00: 1 breach, nobody left waiting.
-
-        """,
-    }
+    expect run_command("x") == refusal("\"x\": no such file or folder")
   })
 }
 
-test "a plan that can't be read makes the exit code 2, and nothing is rehearsed" with scenarios {
-  with_tool(() => {
-    expect run_command("x")
-      == CommandResult { exit_code: 2, stderr: "rehearse: \"x\": no such file or folder\n" }
-    expect run_command("", input: [0xff])
-      == CommandResult { exit_code: 2, stderr: "rehearse: the plan isn't UTF-8 text\n" }
-    expect run_command("", input: loading + "fly\nenter van\n") == CommandResult {
-      exit_code: 2,
-      stderr: """
-        rehearse: line 5: no statement begins with `fly`
-        rehearse: line 6: nothing named `van` is declared
+test "a plan that can't be read makes the exit code 2, and nothing is rehearsed" {
+  expect run_plan([0xff]) == refusal("the plan isn't UTF-8 text")
+  expect run_plan(loading + "fly\nenter van\n") == CommandResult {
+    exit_code: 2,
+    stderr: """
+      rehearse: line 5: no statement begins with `fly`
+      rehearse: line 6: nothing named `van` is declared
 
-        """,
-    }
-  })
+      """,
+  }
 }
 
-test "a mistake can't send control characters to the terminal" with scenarios {
+test "a mistake can't send control characters to the terminal" {
   code = each("\u{1b}[2J", "\u{1b}[8m", "\u{9b}8m", "\u{202e}")
 
   // In the last plan, the mistake on line 4 quotes a name from line 2.
   plan = each("@", "crate a\nenter @", "condition c\ncrate @\nprovides c\nblocks c")
-  with_tool(() => {
-    result = run_command("", input: plan.replace("@", code))
-    expect result.exit_code == 2
-    expect result.stderr.chars.all(char => char == '\n' or not char.is_unsafe_to_print())
-  })
+  result = run_plan(plan.replace("@", code))
+  expect result.exit_code == 2
+  expect result.stderr.chars.all(char => char == '\n' or not char.is_unsafe_to_print())
 }
 
-test "a reader that goes away ends the tool with 141" with scenarios {
-  with_tool(() => {
+test "a reader that goes away ends the tool with 141" {
+  with_tool([("loading.plan", loading)], () => {
     process = start_command("loading.plan")
     process.close_output()
     expect process.wait_for_exit(1m) == 141
@@ -121,23 +105,16 @@ const flight_report: [u8] = embed "../examples/flight.out"
 const mishap: [u8] = embed "../examples/mishap.plan"
 const mishap_report: [u8] = embed "../examples/mishap.out"
 
-test "the examples print their reports" with scenarios {
-  with_tool(() => {
-    expect run_command("", input: loan) == CommandResult { stdout: loan_report.utf8_lossy() }
-    expect run_command("", input: flight) == CommandResult { stdout: flight_report.utf8_lossy() }
-    expect run_command("", input: mishap)
-      == CommandResult { exit_code: 1, stdout: mishap_report.utf8_lossy() }
-  })
+test "the examples print their reports" {
+  expect run_plan(loan) == all_clear(loan_report.utf8_lossy())
+  expect run_plan(flight) == all_clear(flight_report.utf8_lossy())
+  expect run_plan(mishap) == trouble(mishap_report.utf8_lossy())
 }
 
-test "the command prints the model's report, and exits with its verdict" (seed: Int)
-    with scenarios {
+test "the command prints the model's report, and exits with its verdict" (seed: Int) {
   world = model.random_world(seed)
   exit_code = if world.goes_well() { 0 } else { 1 }
-  with_tool(() => {
-    expect run_command("", input: world.plan_text())
-      == CommandResult { exit_code, stdout: world.report() }
-  })
+  expect run_plan(world.plan_text()) == CommandResult { exit_code, stdout: world.report() }
 }
 
 // Each pair puts one line of the example in another's place, or one word in another's place.
@@ -158,21 +135,15 @@ test "a garbled plan is refused or rehearsed, without a panic" (
   expect report.describe(plan, rehearsal.rehearse(plan)).ends_with("left waiting.\n")
 }
 
-fn refusal(message: Str) -> CommandResult {
-  CommandResult { exit_code: 2, stderr: "rehearse: {message}\n" }
-}
-
-test "a number after a name is refused, and isn't taken for a comment" with scenarios {
+test "a number after a name is refused, and isn't taken for a comment" {
   lot = "condition damp\nsite dock\n  provides damp\nartwork lot #12 in dock\n  avoids damp\n"
   advice = "can't be a name, and a comment needs a space after its `#`"
-  with_tool(() => {
-    expect run_command("", input: lot) == refusal("line 4: `#12` {advice}")
-    expect run_command("", input: "crate case\n  admit bust\nartwork bust\n  enter case #B2\n")
-      == refusal("line 4: `#B2` {advice}")
-  })
+  expect run_plan(lot) == refusal("line 4: `#12` {advice}")
+  expect run_plan("crate case\n  admit bust\nartwork bust\n  enter case #B2\n")
+    == refusal("line 4: `#B2` {advice}")
 }
 
-test "a comment may fill a line or follow a lone #, and may hold any words" with scenarios {
+test "a comment may fill a line or follow a lone #, and may hold any words" {
   plan = """
     #1 of two loans
     ####
@@ -184,68 +155,52 @@ test "a comment may fill a line or follow a lone #, and may hold any words" with
       avoids damp
 
     """
-  with_tool(() => {
-    expect run_command("", input: plan) == CommandResult {
-      exit_code: 1,
-      stdout: """
-        Custody of lot#12
-          0:00  start  in dock
+  stdout = """
+    Custody of lot#12
+      0:00  start  in dock
 
-        Broken conditions
-          lot#12 avoids damp (line 8)
-            0:00  start  broken, and never restored
+    Broken conditions
+      lot#12 avoids damp (line 8)
+        0:00  start  broken, and never restored
 
-        0 moves, ending at 0:00: 1 breach, nobody left waiting.
+    0 moves, ending at 0:00: 1 breach, nobody left waiting.
 
-        """,
-    }
-  })
+    """
+  expect run_plan(plan) == trouble(stdout)
 }
 
-test "a condition that's declared in two spellings is refused" with scenarios {
+test "a condition that's declared in two spellings is refused" {
   damp = "condition damp\ncondition Damp\nsite dock\n  provides Damp\nartwork bust in dock\n  avoids damp\n"
   mist = "condition buée\nsite quai\n  provides BUÉE\nartwork buste in quai\n  avoids buée\ncondition BUÉE\n"
-  with_tool(() => {
-    expect run_command("", input: damp)
-      == refusal("line 2: `Damp` differs only in capitals from `damp`, on line 1")
-    expect run_command("", input: mist)
-      == refusal("line 6: `BUÉE` differs only in capitals from `buée`, on line 1")
-  })
+  expect run_plan(damp) == refusal("line 2: `Damp` differs only in capitals from `damp`, on line 1")
+  expect run_plan(mist) == refusal("line 6: `BUÉE` differs only in capitals from `buée`, on line 1")
 }
 
-test "accents tell conditions apart, and capitals tell places apart" with scenarios {
+test "accents tell conditions apart, and capitals tell places apart" {
   conditions = "condition buée\ncondition buee\ncondition buée\n"
   places = "site Dock\n  provides buee\ncrate dock in Dock\n  avoids buée\n"
-  with_tool(() => {
-    expect run_command("", input: conditions + places)
-      == CommandResult { stdout: "0 moves, ending at 0:00: no breaches, nobody left waiting.\n" }
-  })
+  expect run_plan(conditions + places)
+    == all_clear("0 moves, ending at 0:00: no breaches, nobody left waiting.\n")
 }
 
-test "a plan with no places is refused" with scenarios {
+test "a plan with no places is refused" {
   plan = each("", " \n\n", "# The spring loan\ncondition climate\n", "\u{feff}#site dock")
-  scenarios.run(main, autostart: false, files: [("loan.plan", plan)], () => {
-    expect run_command("", input: plan) == refusal("the plan has no places")
-    expect run_command("loan.plan") == refusal("the plan has no places")
-  })
+  expect run_plan(plan) == refusal("the plan has no places")
+  expect run_plan_file(plan) == refusal("the plan has no places")
 }
 
-test "a plan with faulty lines and no places is refused for those lines alone" with scenarios {
-  with_tool(() => {
-    expect run_command("", input: "condition dry\nsight dock\n")
-      == refusal("line 2: no statement begins with `sight`")
-  })
+test "a plan with faulty lines and no places is refused for those lines alone" {
+  expect run_plan("condition dry\nsight dock\n")
+    == refusal("line 2: no statement begins with `sight`")
 }
 
-test "one place is enough for a plan" with scenarios {
+test "one place is enough for a plan" {
   kind = each("site", "vehicle", "crate", "person")
-  with_tool(() => {
-    expect run_command("", input: "{kind} a")
-      == CommandResult { stdout: "0 moves, ending at 0:00: no breaches, nobody left waiting.\n" }
-  })
+  expect run_plan("{kind} a")
+    == all_clear("0 moves, ending at 0:00: no breaches, nobody left waiting.\n")
 }
 
-test "each line's lapses are judged by its own allowance" with scenarios {
+test "each line's lapses are judged by its own allowance" {
   plan = """
     condition climate
     site store
@@ -316,27 +271,21 @@ test "each line's lapses are judged by its own allowance" with scenarios {
     6 moves, ending at 0:36: 2 breaches, nobody left waiting.
 
     """
-  with_tool(() => {
-    expect run_command("", input: plan) == CommandResult { exit_code: 1, stdout }
-  })
+  expect run_plan(plan) == trouble(stdout)
 }
 
-test "an allowance that doesn't say what it limits is refused" with scenarios {
+test "an allowance that doesn't say what it limits is refused" {
   plan = "condition climate\nsite store\n  provides climate\nartwork bust in store\n  needs climate except 15m\n"
   forms = "`except TIME at a time`, `except TIME in all` or `except TIME at a time and TIME in all`"
-  with_tool(() => {
-    expect run_command("", input: plan) == refusal("line 5: expected {forms}")
-  })
+  expect run_plan(plan) == refusal("line 5: expected {forms}")
 }
 
-test "a place can't both hold and block a condition" with scenarios {
+test "a place can't both hold and block a condition" {
   plan = "condition climate\ncrate case\n  holds climate for 8h\n  blocks climate\n"
-  with_tool(() => {
-    expect run_command("", input: plan) == refusal("line 4: `case` already holds `climate`")
-  })
+  expect run_plan(plan) == refusal("line 4: `case` already holds `climate`")
 }
 
-test "a crate's reserve and an allowance together get the all clear" with scenarios {
+test "a crate's reserve and an allowance together get the all clear" {
   plan = """
     condition climate
     site store
@@ -382,12 +331,10 @@ test "a crate's reserve and an allowance together get the all clear" with scenar
     4 moves, ending at 3:10: no breaches, nobody left waiting.
 
     """
-  with_tool(() => {
-    expect run_command("", input: plan) == CommandResult { exit_code: 0, stdout }
-  })
+  expect run_plan(plan) == all_clear(stdout)
 }
 
-test "a reserve refills, and runs out before that minute's moves" with scenarios {
+test "a reserve refills, and runs out before that minute's moves" {
   plan = """
     condition climate
     site store
@@ -436,12 +383,10 @@ test "a reserve refills, and runs out before that minute's moves" with scenarios
     4 moves, ending at 6:00: 1 breach, nobody left waiting.
 
     """
-  with_tool(() => {
-    expect run_command("", input: plan) == CommandResult { exit_code: 1, stdout }
-  })
+  expect run_plan(plan) == trouble(stdout)
 }
 
-test "reserves go on draining after the ending time, one after another" with scenarios {
+test "reserves go on draining after the ending time, one after another" {
   plan = """
     condition climate
     site store
@@ -483,12 +428,10 @@ test "reserves go on draining after the ending time, one after another" with sce
     2 moves, ending at 0:10: 1 breach, nobody left waiting.
 
     """
-  with_tool(() => {
-    expect run_command("", input: plan) == CommandResult { exit_code: 1, stdout }
-  })
+  expect run_plan(plan) == trouble(stdout)
 }
 
-test "a reserve of a harmful condition draws a lapse out" with scenarios {
+test "a reserve of a harmful condition draws a lapse out" {
   plan = """
     condition cold
     site hangar
@@ -539,12 +482,10 @@ test "a reserve of a harmful condition draws a lapse out" with scenarios {
     3 moves, ending at 3:30: 1 breach, nobody left waiting.
 
     """
-  with_tool(() => {
-    expect run_command("", input: plan) == CommandResult { exit_code: 1, stdout }
-  })
+  expect run_plan(plan) == trouble(stdout)
 }
 
-test "an empty reserve fills from the one around it" with scenarios {
+test "an empty reserve fills from the one around it" {
   plan = """
     condition climate
     site store
@@ -585,12 +526,10 @@ test "an empty reserve fills from the one around it" with scenarios {
     2 moves, ending at 0:30: 1 breach, 1 left waiting.
 
     """
-  with_tool(() => {
-    expect run_command("", input: plan) == CommandResult { exit_code: 1, stdout }
-  })
+  expect run_plan(plan) == trouble(stdout)
 }
 
-test "a ferry sails at its time, and its script carries on from then" with scenarios {
+test "a ferry sails at its time, and its script carries on from then" {
   plan = """
     site calais
       release ferry
@@ -622,12 +561,10 @@ test "a ferry sails at its time, and its script carries on from then" with scena
     3 moves, ending at 7:30: no breaches, nobody left waiting.
 
     """
-  with_tool(() => {
-    expect run_command("", input: plan) == CommandResult { exit_code: 0, stdout }
-  })
+  expect run_plan(plan) == all_clear(stdout)
 }
 
-test "a time may be on a later day, and counts toward the ending time" with scenarios {
+test "a time may be on a later day, and counts toward the ending time" {
   plan = """
     site museum
       wait until 09:00
@@ -648,12 +585,10 @@ test "a time may be on a later day, and counts toward the ending time" with scen
     2 moves, ending at 37:10: no breaches, nobody left waiting.
 
     """
-  with_tool(() => {
-    expect run_command("", input: plan) == CommandResult { exit_code: 0, stdout }
-  })
+  expect run_plan(plan) == all_clear(stdout)
 }
 
-test "waits that end at one time leave a tie to the order of declaration" with scenarios {
+test "waits that end at one time leave a tie to the order of declaration" {
   plan = """
     vehicle lift
       wait until 0:00
@@ -680,12 +615,10 @@ test "waits that end at one time leave a tie to the order of declaration" with s
     3 moves, ending at 2:00: no breaches, nobody left waiting.
 
     """
-  with_tool(() => {
-    expect run_command("", input: plan) == CommandResult { exit_code: 0, stdout }
-  })
+  expect run_plan(plan) == all_clear(stdout)
 }
 
-test "a reserve drains during a wait until a time" with scenarios {
+test "a reserve drains during a wait until a time" {
   plan = """
     condition climate
     site terminal
@@ -721,12 +654,10 @@ test "a reserve drains during a wait until a time" with scenarios {
     2 moves, ending at 4:10: no breaches, nobody left waiting.
 
     """
-  with_tool(() => {
-    expect run_command("", input: plan) == CommandResult { exit_code: 0, stdout }
-  })
+  expect run_plan(plan) == all_clear(stdout)
 }
 
-test "a place can be named like a time" with scenarios {
+test "a place can be named like a time" {
   plan = """
     vehicle truck
       admit 9:30
@@ -753,26 +684,19 @@ test "a place can be named like a time" with scenarios {
     2 moves, ending at 9:30: no breaches, 1 left waiting.
 
     """
-  with_tool(() => {
-    expect run_command("", input: plan) == CommandResult { exit_code: 1, stdout }
-  })
+  expect run_plan(plan) == trouble(stdout)
 }
 
-test "a time that's miswritten, or takes the waits over their limit, is refused" with scenarios {
+test "a time that's miswritten, or takes the waits over their limit, is refused" {
   forms = "`wait until NAME in PLACE`, `wait until NAME not in PLACE`, or a time that the clock can count, as in `wait until 6:00`"
-  with_tool(() => {
-    expect run_command("", input: "site dock\n  wait until 6:59\n  wait until 6:60\n")
-      == refusal("line 3: expected {forms}")
-    expect run_command("", input: "site dock\n  wait until 6:5\n")
-      == refusal("line 2: expected {forms}")
-    expect run_command(
-      "",
-      input: "site dock\n  wait until 153722867280912930:07\nvehicle truck\n  wait 1m\n",
-    ) == refusal("line 4: the waits add up to more than the clock can count")
-  })
+  expect run_plan("site dock\n  wait until 6:59\n  wait until 6:60\n")
+    == refusal("line 3: expected {forms}")
+  expect run_plan("site dock\n  wait until 6:5\n") == refusal("line 2: expected {forms}")
+  expect run_plan("site dock\n  wait until 153722867280912930:07\nvehicle truck\n  wait 1m\n")
+    == refusal("line 4: the waits add up to more than the clock can count")
 }
 
-test "a time that has gone by can't pass a night outside off as a moment" with scenarios {
+test "a time that has gone by can't pass a night outside off as a moment" {
   plan = """
     condition cool
     site store
@@ -807,12 +731,10 @@ test "a time that has gone by can't pass a night outside off as a moment" with s
     2 moves, ending at 20:00: no breaches, 1 missed time, nobody left waiting.
 
     """
-  with_tool(() => {
-    expect run_command("", input: plan) == CommandResult { exit_code: 1, stdout }
-  })
+  expect run_plan(plan) == trouble(stdout)
 }
 
-test "missed times are listed by line, and not in the order that they were missed" with scenarios {
+test "missed times are listed by line, and not in the order that they were missed" {
   plan = """
     site calais
       release ferry
@@ -844,12 +766,10 @@ test "missed times are listed by line, and not in the order that they were misse
     2 moves, ending at 31:30: no breaches, 2 missed times, 1 left waiting.
 
     """
-  with_tool(() => {
-    expect run_command("", input: plan) == CommandResult { exit_code: 1, stdout }
-  })
+  expect run_plan(plan) == trouble(stdout)
 }
 
-test "one place can miss several times in a row" with scenarios {
+test "one place can miss several times in a row" {
   plan = """
     person anna
       wait until 8:00
@@ -864,12 +784,10 @@ test "one place can miss several times in a row" with scenarios {
     0 moves, ending at 8:00: no breaches, 2 missed times, nobody left waiting.
 
     """
-  with_tool(() => {
-    expect run_command("", input: plan) == CommandResult { exit_code: 1, stdout }
-  })
+  expect run_plan(plan) == trouble(stdout)
 }
 
-test "coming exactly on time misses nothing, and nor does a delay after the step" with scenarios {
+test "coming exactly on time misses nothing, and nor does a delay after the step" {
   plan = """
     site museum
       wait until 9:00
@@ -886,19 +804,14 @@ test "coming exactly on time misses nothing, and nor does a delay after the step
     1 move, ending at 10:00: no breaches, nobody left waiting.
 
     """
-  with_tool(() => {
-    expect run_command("", input: plan) == CommandResult { exit_code: 0, stdout }
-  })
+  expect run_plan(plan) == all_clear(stdout)
 }
 
-test "a page break at the top of a plan doesn't put a mistake's line number out" with scenarios {
-  with_tool(() => {
-    expect run_command("", input: "\u{c}site s\nbad\n")
-      == refusal("line 2: no statement begins with `bad`")
-  })
+test "a page break at the top of a plan doesn't put a mistake's line number out" {
+  expect run_plan("\u{c}site s\nbad\n") == refusal("line 2: no statement begins with `bad`")
 }
 
-test "page breaks don't put a report's line numbers out" with scenarios {
+test "page breaks don't put a report's line numbers out" {
   plan = "\u{c}site dock\r\u{c}\u{c}vehicle truck\renter dock\r"
   stdout = """
     Left waiting
@@ -908,20 +821,16 @@ test "page breaks don't put a report's line numbers out" with scenarios {
     0 moves, ending at 0:00: no breaches, 1 left waiting.
 
     """
-  with_tool(() => {
-    expect run_command("", input: plan) == CommandResult { exit_code: 1, stdout }
-  })
+  expect run_plan(plan) == trouble(stdout)
 }
 
-test "a line that looks like an outer place's isn't given to an inner one" with scenarios {
+test "a line that looks like an outer place's isn't given to an inner one" {
   plan = "condition rain\nsite yard\n  artwork bust in yard\n    avoids rain\n  provides rain\n"
-  with_tool(() => {
-    expect run_command("", input: plan)
-      == refusal("line 5: this line belongs to `bust`, so indent it further or move it")
-  })
+  expect run_plan(plan)
+    == refusal("line 5: this line belongs to `bust`, so indent it further or move it")
 }
 
-test "indentation is free but for the statements of a nested declaration" with scenarios {
+test "indentation is free but for the statements of a nested declaration" {
   plan = "  site yard\n  provides rain\n    artwork bust in yard\n# Marble\ncondition rain\n\n     avoids rain\n  person anna\nwait 5m\n"
   stdout = """
     Custody of bust
@@ -934,12 +843,10 @@ test "indentation is free but for the statements of a nested declaration" with s
     0 moves, ending at 0:05: 1 breach, nobody left waiting.
 
     """
-  with_tool(() => {
-    expect run_command("", input: plan) == CommandResult { exit_code: 1, stdout }
-  })
+  expect run_plan(plan) == trouble(stdout)
 }
 
-test "a crate that's opened at customs keeps its reserve" with scenarios {
+test "a crate that's opened at customs keeps its reserve" {
   plan = """
     condition climate
     site terminal
@@ -987,12 +894,10 @@ test "a crate that's opened at customs keeps its reserve" with scenarios {
     4 moves, ending at 1:59: no breaches, nobody left waiting.
 
     """
-  scenarios.run(main, autostart: false, files: [("customs.plan", plan)], () => {
-    expect run_command("customs.plan") == CommandResult { stdout }
-  })
+  expect run_plan_file(plan) == all_clear(stdout)
 }
 
-test "each place that's left waiting is given its own reason" with scenarios {
+test "each place that's left waiting is given its own reason" {
   plan = """
     site store
       release anyone
@@ -1023,12 +928,10 @@ test "each place that's left waiting is given its own reason" with scenarios {
     1 move, ending at 0:00: no breaches, 4 left waiting.
 
     """
-  with_tool(() => {
-    expect run_command("", input: plan) == CommandResult { exit_code: 1, stdout }
-  })
+  expect run_plan(plan) == trouble(stdout)
 }
 
-test "a need for a companion counts the walls around both, and takes a shared roof" with scenarios {
+test "a need for a companion counts the walls around both, and takes a shared roof" {
   plan = """
     vehicle ferry
     site lounge in ferry
@@ -1063,13 +966,10 @@ test "a need for a companion counts the walls around both, and takes a shared ro
     2 moves, ending at 0:05: 2 breaches, nobody left waiting.
 
     """
-  with_tool(() => {
-    expect run_command("", input: plan) == CommandResult { exit_code: 1, stdout }
-  })
+  expect run_plan(plan) == trouble(stdout)
 }
 
-test "a cue may be that something has gone, and the last wait counts toward the ending time"
-    with scenarios {
+test "a cue may be that something has gone, and the last wait counts toward the ending time" {
   plan = """
     site store
       release case
@@ -1101,12 +1001,10 @@ test "a cue may be that something has gone, and the last wait counts toward the 
     3 moves, ending at 3:00: no breaches, nobody left waiting.
 
     """
-  with_tool(() => {
-    expect run_command("", input: plan) == CommandResult { exit_code: 0, stdout }
-  })
+  expect run_plan(plan) == all_clear(stdout)
 }
 
-test "a need that's written twice is judged twice, each against its own total" with scenarios {
+test "a need that's written twice is judged twice, each against its own total" {
   plan = """
     condition cool
     site store
@@ -1146,31 +1044,23 @@ test "a need that's written twice is judged twice, each against its own total" w
     4 moves, ending at 0:11: 4 breaches, nobody left waiting.
 
     """
-  with_tool(() => {
-    expect run_command("", input: plan) == CommandResult { exit_code: 1, stdout }
-  })
+  expect run_plan(plan) == trouble(stdout)
 }
 
-test "a stray # is reported in place of a misplaced line" with scenarios {
+test "a stray # is reported in place of a misplaced line" {
   plan = "condition rain\nsite yard\n  artwork bust in yard\n  provides #rain\n"
-  with_tool(() => {
-    expect run_command("", input: plan)
-      == refusal("line 4: `#rain` can't be a name, and a comment needs a space after its `#`")
-  })
+  expect run_plan(plan)
+    == refusal("line 4: `#rain` can't be a name, and a comment needs a space after its `#`")
 }
 
-test "a misplaced line is reported in place of an unknown name" with scenarios {
+test "a misplaced line is reported in place of an unknown name" {
   plan = "site yard\n  artwork bust in yard\n  release nobody\n"
-  with_tool(() => {
-    expect run_command("", input: plan)
-      == refusal("line 3: this line belongs to `bust`, so indent it further or move it")
-  })
+  expect run_plan(plan)
+    == refusal("line 3: this line belongs to `bust`, so indent it further or move it")
 }
 
-test "a wait that takes the waits and holds over their limit is refused" with scenarios {
+test "a wait that takes the waits and holds over their limit is refused" {
   plan = "condition dry\ncrate case\n  holds dry for 1m\n  wait 9223372036854775807m\n"
-  with_tool(() => {
-    expect run_command("", input: plan)
-      == refusal("line 4: the waits and holds add up to more than the clock can count")
-  })
+  expect run_plan(plan)
+    == refusal("line 4: the waits and holds add up to more than the clock can count")
 }
