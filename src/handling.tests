@@ -1,8 +1,8 @@
-import ./parser
+import ./shorthand { plan_of }
 
-// Whether a plan's first need is met at the start. Semicolons separate its lines.
+// Whether a plan's first need is met at the start.
 fn starts_met(lines: Str) -> Bool {
-  plan = parser.parse("condition cool\ncondition dry\n" + lines.replace("; ", "\n"))
+  plan = plan_of("condition cool; condition dry; {lines}")
   check(plan, plan.start, reserves.at_start(plan), 0, plan.needs[0]).is_met
 }
 

@@ -1,13 +1,11 @@
 import ./lapses { Log, Occasion }
 import ./model
 import ./parser
+import ./shorthand { plan_of }
 import ./timeline { Timeline }
 
-// Plans here are written with semicolons between their lines.
-fn read(lines: Str) -> Plan { parser.parse(lines.replace("; ", "\n")) }
-
 fn moves_of(lines: Str) -> List<Text> {
-  plan = read(lines)
+  plan = plan_of(lines)
   rehearse(plan).journal.moves.map(move => sentence(plan, move))
 }
 
@@ -60,7 +58,7 @@ test "a container is opened with its consent, by whoever is beside it or holds i
 fn times(journal: Journal) -> List<Int> { journal.scenes.map(scene => scene.time) }
 
 fn times_of(lines: Str) -> List<Int> {
-  journal = rehearse(read(lines)).journal
+  journal = rehearse(plan_of(lines)).journal
   List.filled_by(journal.moves.size, index => journal.time_of(index + 1))
 }
 
@@ -88,14 +86,14 @@ test "a wait until a time ends then, whatever came before it" {
 
 test "whoever comes late to a time goes on at once, and the clock doesn't run back" {
   lines = "crate a; enter b; wait until 6:00; wait 90m; leave b; wait until 1:00"
-  outcome = rehearse(read("{lines}; vehicle b; wait 7h; admit a; release a"))
+  outcome = rehearse(plan_of("{lines}; vehicle b; wait 7h; admit a; release a"))
   expect times(outcome.journal) == [0, 420, 510]
   expect outcome.ending.now == 510 and outcome.waiting.is_empty() and not outcome.went_well()
   expect outcome.missed.map(miss => (miss.due, miss.came)) == [(360, 420), (60, 510)]
 }
 
 test "a time isn't missed by a place that never comes to it" {
-  outcome = rehearse(read("crate a; wait 2h; admit anyone; wait until 1:00"))
+  outcome = rehearse(plan_of("crate a; wait 2h; admit anyone; wait until 1:00"))
   expect outcome.missed == [] and outcome.waiting == [0]
 }
 
@@ -119,7 +117,7 @@ test "a cue counts any depth, and may be that something has gone" {
 
 test "a cue is noticed even if the next move undoes it" {
   lines = "crate a; enter b; leave b; vehicle b; admit a; release a; site s; wait until a in b"
-  expect rehearse(read(lines)).waiting == []
+  expect rehearse(plan_of(lines)).waiting == []
 }
 
 test "the clock can run to its very end" {

@@ -1,10 +1,11 @@
 import ./model
 import ./parser
 import ./rehearsal
+import ./shorthand { plan_of }
 
-// Returns the lines under one title. The plan is written with semicolons between its lines.
+// Returns the lines under one title.
 fn section_of(title: Str, lines: Str) -> List<Text> {
-  plan = parser.parse(lines.replace("; ", "\n"))
+  plan = plan_of(lines)
   text = describe(plan, rehearsal.rehearse(plan))
   body = text.cut_text("{title}\n").1 else return []
   body.cut_text("\n\n").0.lines().map(line => "{line.trim()}")

@@ -1,31 +1,34 @@
-import ./parser
-
-// Plans here are written with semicolons between their lines.
-fn read(lines: Str) -> Plan { parser.parse("condition cool\n" + lines.replace("; ", "\n")) }
+import ./shorthand { plan_of }
 
 fn levels(reserves: [Reserve], time: Minutes) -> List<Int> {
   reserves.map(reserve => reserve.level_at(time))
 }
 
-const nested = "crate outer in s; holds cool for 4m; crate inner in outer; holds cool for 3m"
+const nested = """
+  condition cool
+  crate outer in s; holds cool for 4m
+  crate inner in outer; holds cool for 3m
+  """
 
 test "a reserve starts full if its place has the condition, and otherwise empty" {
   time = each(0, 100)
-  expect levels(at_start(read("site s; provides cool; {nested}")), time) == [4, 3]
-  expect levels(at_start(read("site s; {nested}")), time) == [0, 0]
-  expect levels(at_start(read("site t; provides cool; site s in t; blocks cool; {nested}")), time)
-    == [0, 0]
+  expect levels(at_start(plan_of("site s; provides cool; {nested}")), time) == [4, 3]
+  expect levels(at_start(plan_of("site s; {nested}")), time) == [0, 0]
+  expect levels(
+    at_start(plan_of("site t; provides cool; site s in t; blocks cool; {nested}")),
+    time,
+  ) == [0, 0]
 }
 
 test "a reserve refills minute for minute, up to full" {
-  plan = read("site s; provides cool; {nested}")
+  plan = plan_of("site s; provides cool; {nested}")
   reserves = forecast(plan, plan.start, [0, 1], 10)
   expect List.filled_by(6, later => levels(reserves, 10 + later))
     == [[0, 1], [1, 2], [2, 3], [3, 3], [4, 3], [4, 3]]
 }
 
 test "an inner reserve refills while the outer one drains, and then drains itself" {
-  plan = read("site s; {nested}")
+  plan = plan_of("site s; {nested}")
   reserves = forecast(plan, plan.start, [2, 0], 10)
   expect List.filled_by(6, later => levels(reserves, 10 + later))
     == [[2, 0], [1, 1], [0, 2], [0, 1], [0, 0], [0, 0]]
@@ -33,8 +36,8 @@ test "an inner reserve refills while the outer one drains, and then drains itsel
 }
 
 test "a move keeps what's in each reserve, whichever of them is declared first" {
-  plan =
-    read("site s; provides cool; crate a in s; holds cool for 3m; crate b in s; holds cool for 4m")
+  crates = "crate a in s; holds cool for 3m; crate b in s; holds cool for 4m"
+  plan = plan_of("condition cool; site s; provides cool; {crates}")
   var nest = copy plan.start
   nest.enter(1, 2)
   nest.leave(2, 0)
