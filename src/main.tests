@@ -114,8 +114,9 @@ test "the examples print their reports" {
 
 test "the command prints the model's report, and exits with its verdict" (seed: Int) {
   world = model.random_world(seed)
-  exit_code = if world.goes_well() { 0 } else { 1 }
-  expect run_plan(world.plan_text()) == CommandResult { exit_code, stdout: world.report() }
+  exit_code = if model.rehearse_slowly(world).went_well() { 0 } else { 1 }
+  expect run_plan(world.plan_text())
+    == CommandResult { exit_code, stdout: model.model_report(world) }
 }
 
 // Each pair puts one line of the example in another's place, or one word in another's place.

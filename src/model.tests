@@ -1,13 +1,22 @@
-// A slow and plain rehearsal, which shares no code with the real one. It works on the plan's words,
-// keeps each thing's whole address, and ticks the clock a minute at a time.
+// A slow and plain rehearsal, which shares no code with the real one. It works on names, keeps each
+// thing's whole address, and ticks the clock a minute at a time.
 import random
 
-data Thing {
+const conditions: List<Text> = ["cool", "damp"]
+
+type Demand = needs(Text) | avoids(Text) | near(companion: Text, walls: Int)
+
+data Need { demand: Demand, at_a_time: Int? = none, in_all: Int? = none }
+
+// A line that isn't a step.
+type Trait = provides(Text) | blocks(Text) | holds(condition: Text, full: Int) | need(Need)
+
+pub data Thing {
   name: Text,
   address: List<Text>,  // From the outermost place down to the thing itself.
   is_artwork: Bool,
-  traits: List<Text> = [],  // Its lines that aren't steps.
-  script: List<Text> = [],
+  traits: List<Trait> = [],
+  script: List<Text> = [],  // The steps that it has left, in the plan's words.
   waited: Int = 0,
   reserves: Map<Text, Int> = Map(),  // What's left of each condition that it holds.
 }
@@ -15,7 +24,7 @@ data Thing {
 // A thing as it was on coming to a set time too late.
 data Latecomer { thing: Thing, time: Int, late_by: Int }
 
-pub type World { things: List<Thing>, latecomers: List<Latecomer> = [] }
+pub type World { things: List<Thing> }
 
 // How things stand at the start, just after a move, or when any reserve has just run out.
 pub data Snapshot {
@@ -24,10 +33,34 @@ pub data Snapshot {
   move: Text,
   artworks: List<List<Text>>,
   needs_met: List<Bool>,
-  sources: List<Text> = [],  // On a `hold`: for each need, what was serving it a minute before.
+  run_outs: List<Text> = [],  // On a `hold`: for each need, the run-out that would affect it.
 }
 
-pub data Outcome { snapshots: List<Snapshot>, end_time: Int, waiting: List<Text> }
+// `broken` and `restored` are the numbers of snapshots. `total` includes the need's earlier lapses.
+data Lapse { broken: Int, restored: Int?, length: Int, total: Int, is_breach: Bool }
+
+// A need to check, with the thing that has it and its position among that thing's traits.
+data Check { thing: Thing, need: Need, index: Int }
+
+pub data Outcome {
+  snapshots: List<Snapshot>,
+  lapses: List<List<Lapse>>,  // For each need.
+  latecomers: List<Latecomer>,
+  end_time: Int,
+  ending: World,
+}
+
+pub fn Outcome.waiting(self) -> List<Thing> {
+  @ending.things.filter(thing => not thing.script.is_empty())
+}
+
+fn Outcome.breach_count(self) -> Int {
+  @lapses.sum(lapses => lapses.count(lapse => lapse.is_breach))
+}
+
+pub fn Outcome.went_well(self) -> Bool {
+  @breach_count() == 0 and @waiting().is_empty() and @latecomers.is_empty()
+}
 
 fn Thing.floor(self) -> List<Text> { copy @address[..@address.size - 1] }
 
@@ -69,8 +102,8 @@ fn World.source(self, thing: Thing, condition: Str) -> Text? {
   var source: Text? = none
   for name in thing.floor() {
     outer = @things[@at(name)]
-    if outer.traits.has("provides {condition}") { source = name }
-    if outer.traits.has("blocks {condition}") { source = none }
+    if outer.traits.has(:provides(condition)) { source = name }
+    if outer.traits.has(:blocks(condition)) { source = none }
     if source is none and outer.reserves.get(condition) is some(left) and left > 0 { source = name }
   }
 
@@ -80,10 +113,12 @@ fn World.source(self, thing: Thing, condition: Str) -> Text? {
 fn World.has(self, thing: Thing, condition: Str) -> Bool { @source(thing, condition) is not none }
 
 fn Thing.holds(self) -> List<(Text, Int)> {
-  @traits.filter(line => line.starts_with("holds")).map(line => {
-    words = line.words().list()
-    ("{words[1]}", number(words[3]))
-  })
+  var holds = List<(Text, Int)>()
+  for line in @traits {
+    if line is :holds(condition, full) { holds.push((condition, full)) }
+  }
+
+  holds
 }
 
 // Things are declared after what they start in, so outer reserves are filled first.
@@ -109,22 +144,31 @@ fn World.tick(edit self, time: Int, edit snapshots: List<Snapshot>) -> Bool {
   }
 
   has_run_out = changes.any(((_, _, left)) => left == 0)
-  sources: List<Text> = if has_run_out { @sources() } else { [] }
+  run_outs: List<Text> = if has_run_out { @run_outs() } else { [] }
   for (at, condition, left) in changes { @things[at].reserves[condition] = left }
   if has_run_out {
-    snapshots.push(Snapshot { ..@snapshot(time, "hold", ""), sources })
+    snapshots.push(Snapshot { ..@snapshot(time, "hold", ""), run_outs })
   }
 
   not changes.is_empty()
 }
 
-fn World.sources(self) -> List<Text> {
-  @things.flat_map(thing => thing.traits
-    .filter(line => is_need(line))
-    .map(line => { @source(thing, line.words().list()[1]) else "nothing" }))
+// For each need, what to say if the place that serves it now is the one to run out.
+fn World.run_outs(self) -> List<Text> {
+  @checks().map(check => {
+    :needs(condition) | :avoids(condition) = check.need.demand else return ""
+    source = @source(check.thing, condition) else "nothing"
+    "{source} runs out of {condition}"
+  })
 }
 
-fn is_need(line: Str) -> Bool { line.starts_with("needs") or line.starts_with("avoids") }
+fn World.is_met(self, check: Check) -> Bool {
+  match check.need.demand {
+    :needs(condition) => @has(check.thing, condition)
+    :avoids(condition) => not @has(check.thing, condition)
+    :near(companion, walls) => is_close(check.thing, @things[@at(companion)], walls)
+  }
+}
 
 fn is_close(a: Thing, b: Thing, walls: Int) -> Bool {
   var common = 0
@@ -144,21 +188,8 @@ fn read_clock(text: Str) -> Int {
 }
 
 fn World.snapshot(self, time: Int, occasion: Str, move: Str) -> Snapshot {
-  var needs_met = List<Bool>()
-  for thing in @things {
-    for line in thing.traits {
-      match line.cut_text(" except ").0.words().list() {
-        ["needs", condition] => needs_met.push(@has(thing, condition))
-        ["avoids", condition] => needs_met.push(not @has(thing, condition))
-        ["needs", name, _, walls, _] =>
-          needs_met.push(is_close(thing, @things[@at(name)], number(walls)))
-        else => {}
-      }
-    }
-  }
-
   artworks = @things.filter(thing => thing.is_artwork).map(thing => thing.floor().reversed())
-  Snapshot { time, occasion, move, artworks, needs_met }
+  Snapshot { time, occasion, move, artworks, needs_met: @checks().map(check => @is_met(check)) }
 }
 
 fn Thing.step(self) -> Str { @script.first() else "" }
@@ -200,20 +231,16 @@ fn World.make_a_move(edit self) -> Text? {
   none
 }
 
-pub fn World.run(take self) -> Outcome {
-  var world = self
-  play(edit world)
-}
-
-fn play(edit world: World) -> Outcome {
+pub fn rehearse_slowly(start: World) -> Outcome {
+  var world = copy start
   world.fill_reserves()
-  var time = 0, move_count = 0
+  var time = 0, move_count = 0, latecomers = List<Latecomer>()
   var snapshots: List<Snapshot> = [world.snapshot(0, "start", "")]
   loop {
     if world.things.find_where(thing => world.is_wait_over(thing, time)) is some(at) {
       thing = world.things[at]
       if thing.step().words().list() is ["wait", "until", due] and time > read_clock(due) {
-        world.latecomers.push(Latecomer { thing, time, late_by: time - read_clock(due) })
+        latecomers.push(Latecomer { thing, time, late_by: time - read_clock(due) })
       }
 
       world.things[at].finish_step()
@@ -232,76 +259,131 @@ fn play(edit world: World) -> Outcome {
   var later = time + 1
   while world.tick(later, edit snapshots) { later += 1 }
 
-  waiting = world.things.filter(thing => not thing.script.is_empty()).map(thing => thing.name)
-  Outcome { snapshots, end_time: time, waiting }
+  var lapses = List<List<Lapse>>()
+  for number, check in start.checks() { lapses.push(find_lapses(snapshots, number, check.need)) }
+  Outcome { snapshots, lapses, latecomers, end_time: time, ending: world }
+}
+
+// `number` is the need's position in each snapshot.
+fn find_lapses(snapshots: [Snapshot], number: Int, need: Need) -> List<Lapse> {
+  is_met = snapshots.map(snapshot => snapshot.needs_met[number])
+  var lapses = List<Lapse>(), total = 0
+  for broken in 0..snapshots.size {
+    if is_met[broken] or (broken > 0 and not is_met[broken - 1]) { continue }
+    restored = is_met[broken..].find(true).map(gap => broken + gap)
+    length = if restored is some(end) { snapshots[end].time - snapshots[broken].time } else { 0 }
+    total += length
+    is_breach = restored is none
+      or not need.has_allowance()
+      or (need.at_a_time is some(limit) and length > limit)
+      or (need.in_all is some(limit) and total > limit)
+    lapses.push(Lapse { broken, restored, length, total, is_breach })
+  }
+
+  lapses
+}
+
+fn Need.has_allowance(self) -> Bool { @at_a_time is not none or @in_all is not none }
+
+fn Need.text(self) -> Text {
+  demand = match @demand {
+    :needs(condition) => "needs {condition}"
+    :avoids(condition) => "avoids {condition}"
+    :near(companion, walls) => "needs {companion} within {walls} walls"
+  }
+
+  var limits = List<Text>()
+  if @at_a_time is some(limit) { limits.push("{limit}m at a time") }
+  if @in_all is some(limit) { limits.push("{limit}m in all") }
+  if limits.is_empty() { demand } else { "{demand} except {limits.join(" and ")}" }
+}
+
+fn Trait.text(self) -> Text {
+  match self {
+    :provides(condition) => "provides {condition}"
+    :blocks(condition) => "blocks {condition}"
+    :holds(condition, full) => "holds {condition} for {full}m"
+    :need(need) => need.text()
+  }
 }
 
 pub fn World.plan_text(self) -> Text {
-  var lines: List<Text> = ["condition cool", "condition damp"]
+  var lines = conditions.map(condition => "condition {condition}")
   for at, thing in @things {
     kind = if thing.is_artwork { "artwork" } else { ["crate", "site", "vehicle", "person"][at % 4] }
     holder = if thing.floor().last() is some(name) { " in {name}" } else { "" }
-    lines += ["{kind} {thing.name}{holder}"] + thing.traits + thing.script
+    lines += ["{kind} {thing.name}{holder}"] + thing.traits.map(line => line.text()) + thing.script
   }
 
   lines.join("\n")
 }
 
-// The number that a thing's last line has in `plan_text`.
-fn World.last_line(self, at: Int) -> Int {
-  2 + @things[..at + 1].sum(thing => 1 + thing.traits.size + thing.script.size)
+// The numbers that lines have in `plan_text`. Ask the world as it began, whose scripts are whole.
+fn World.trait_line(self, thing: Thing, index: Int) -> Int {
+  @lines_before(@at(thing.name)) + 2 + index
+}
+
+// The line of the step that a thing has come to.
+fn World.step_line(self, thing: Thing) -> Int {
+  @lines_before(@at(thing.name) + 1) - thing.script.size + 1
+}
+
+fn World.lines_before(self, at: Int) -> Int {
+  conditions.size + @things[..at].sum(thing => 1 + thing.traits.size + thing.script.size)
 }
 
 // All that the command should print.
-pub fn World.report(self) -> Text {
-  var ending = copy self
-  outcome = play(edit ending)
+pub fn model_report(world: World) -> Text {
+  outcome = rehearse_slowly(world)
   snapshots = outcome.snapshots
-  moves = List
-    .filled_by(snapshots.size, at => (at, copy snapshots[at].move))
-    .filter(((_, move)) => not move.is_empty())
-  var lines = section("Moves", timetable(snapshots, moves))
-  for artwork, thing in @things.filter(thing => thing.is_artwork) {
+  var lines = section("Moves", timetable(snapshots, moves(snapshots)))
+  for artwork, thing in world.things.filter(thing => thing.is_artwork) {
     lines += section("Custody of {thing.name}", timetable(snapshots, custody(snapshots, artwork)))
   }
 
-  var broken = List<Text>(), allowed = List<Text>(), breach_count = 0
-  for need, title in @need_titles() {
-    news = lapses(snapshots, need, title)
-    if news.is_empty() { continue }
-    breaches = news.count(((_, text)) => is_about_a_breach(text))
-    breach_count += breaches
+  var broken = List<Text>(), allowed = List<Text>()
+  for number, check in world.checks() {
+    lapses = outcome.lapses[number]
+    if lapses.is_empty() { continue }
+    line = world.trait_line(check.thing, check.index)
+    news = lapses.flat_map(lapse => lapse_news(snapshots, number, check.need, lapse))
+    title = "{check.thing.name} {check.need.text()} (line {line})"
     entry = [title] + indent(timetable(snapshots, news))
-    if breaches > 0 { broken += entry } else { allowed += entry }
-  }
-
-  var stuck = List<Text>()
-  for thing in ending.things.filter(thing => not thing.script.is_empty()) {
-    stuck.push("{thing.name} is stuck at {@quote_step(thing)}")
-    stuck.push("  {@reason(ending, thing)}")
+    if lapses.any(lapse => lapse.is_breach) { broken += entry } else { allowed += entry }
   }
 
   lines += section("Broken conditions", broken) + section("Allowed lapses", allowed)
-  missed = ending.latecomers.sorted_by(late => @step_line(late.thing)).map(late => @tell_of(late))
-  lines += section("Missed times", missed) + section("Left waiting", stuck)
-  made = if moves.size == 1 { "1 move" } else { "{moves.size} moves" }
-  harm = match breach_count {
+  lines += section("Missed times", missed_times(world, outcome))
+  lines += section("Left waiting", left_waiting(world, outcome))
+  (lines + [summary(outcome)]).join("\n")
+}
+
+fn summary(outcome: Outcome) -> Text {
+  made = match moves(outcome.snapshots).size {
+    1 => "1 move"
+    count => "{count} moves"
+  }
+
+  harm = match outcome.breach_count() {
     0 => "no breaches"
     1 => "1 breach"
-    else => "{breach_count} breaches"
+    count => "{count} breaches"
   }
 
-  lateness = match missed.size {
+  lateness = match outcome.latecomers.size {
     0 => ""
     1 => ", 1 missed time"
-    else => ", {missed.size} missed times"
+    count => ", {count} missed times"
   }
 
-  left = if stuck.is_empty() { "nobody" } else { "{outcome.waiting.size}" }
-  lines.push(
-    "{made}, ending at {clock(outcome.end_time)}: {harm}{lateness}, {left} left waiting.\n"
-  )
-  lines.join("\n")
+  left = if outcome.waiting().is_empty() { "nobody" } else { "{outcome.waiting().size}" }
+  "{made}, ending at {clock(outcome.end_time)}: {harm}{lateness}, {left} left waiting.\n"
+}
+
+fn moves(snapshots: [Snapshot]) -> List<(Int, Text)> {
+  List
+    .filled_by(snapshots.size, at => (at, copy snapshots[at].move))
+    .filter(((_, move)) => not move.is_empty())
 }
 
 fn section(title: Text, body: [Text]) -> List<Text> {
@@ -338,56 +420,34 @@ fn custody(snapshots: [Snapshot], artwork: Int) -> List<(Int, Text)> {
   entries
 }
 
-fn World.need_titles(self) -> List<Text> {
-  var titles = List<Text>()
-  for at, thing in @things {
+// Every need, in the order of the plan.
+fn World.checks(self) -> List<Check> {
+  var checks = List<Check>()
+  for thing in @things {
     for index, line in thing.traits {
-      line_number = @last_line(at) - thing.script.size - thing.traits.size + 1 + index
-      if is_need(line) { titles.push("{thing.name} {line} (line {line_number})") }
+      if line is :need(need) { checks.push(Check { thing, need, index }) }
     }
   }
 
-  titles
+  checks
 }
 
-fn is_about_a_breach(news: Str) -> Bool {
-  news.ends_with("never restored") or news.ends_with("later") or news.ends_with("too long)")
+fn cause(snapshot: Snapshot, number: Int) -> Text {
+  if snapshot.occasion == "hold" { snapshot.run_outs[number] } else { snapshot.move }
 }
 
-// Whether a length is over the limit that comes just before these words, if the title has them.
-fn is_over(length: Int, title: Str, words: Str) -> Bool {
-  (before, some(_)) = title.cut_text(" {words}") else return false
-  length > number(before.cut_last(' ').1 else panic("a title has spaces"))
-}
-
-fn cause(snapshot: Snapshot, need: Int, title: Str) -> Text {
-  if snapshot.occasion != "hold" { return snapshot.move }
-  "{snapshot.sources[need]} runs out of {title.words().list()[2]}"
-}
-
-fn lapses(snapshots: [Snapshot], need: Int, title: Str) -> List<(Int, Text)> {
-  var entries = List<(Int, Text)>(), total = 0
-  for at, snapshot in snapshots {
-    if snapshot.needs_met[need] or (at > 0 and not snapshots[at - 1].needs_met[need]) { continue }
-    broken = if at == 0 { "broken" } else { "broken when {cause(snapshot, need, title)}" }
-    if snapshots[at..].find_where(later => later.needs_met[need]) is some(gap) {
-      mended = snapshots[at + gap]
-      entries.push((at, broken))
-      length = mended.time - snapshot.time
-      total += length
-      var restored = "restored when {cause(mended, need, title)}, {delay(length)} later"
-      if title.contains(" except ") {
-        is_long = is_over(length, title, "at a time") or is_over(total, title, "in all")
-        restored += " ({delay(total)} in all, {if is_long { "too long" } else { "allowed" }})"
-      }
-
-      entries.push((at + gap, restored))
-    } else {
-      entries.push((at, "{broken}, and never restored"))
-    }
+// The one or two entries that a lapse gets in the timetable of the need with this number.
+fn lapse_news(snapshots: [Snapshot], number: Int, need: Need, lapse: Lapse) -> List<(Int, Text)> {
+  start = lapse.broken
+  broken = if start == 0 { "broken" } else { "broken when {cause(snapshots[start], number)}" }
+  end = lapse.restored else return [(start, "{broken}, and never restored")]
+  var restored = "restored when {cause(snapshots[end], number)}, {delay(lapse.length)} later"
+  if need.has_allowance() {
+    verdict = if lapse.is_breach { "too long" } else { "allowed" }
+    restored += " ({delay(lapse.total)} in all, {verdict})"
   }
 
-  entries
+  [(start, broken), (end, restored)]
 }
 
 fn delay(length: Int) -> Text {
@@ -395,44 +455,43 @@ fn delay(length: Int) -> Text {
   if length == 0 { "a moment" } else { parts.filter(part => not part.starts_with("0")).join(" ") }
 }
 
-// These four are called on the world as it began, whose scripts still have all their lines.
-fn World.step_line(self, thing: Thing) -> Int {
-  @last_line(@at(thing.name)) - thing.script.size + 1
+// From here on, `world` is the world as it began.
+fn missed_times(world: World, outcome: Outcome) -> List<Text> {
+  outcome.latecomers.sorted_by(late => world.step_line(late.thing)).map(late => {
+    step = quote_step(world, late.thing)
+    "{late.thing.name} comes to {step} at {clock(late.time)}, {delay(late.late_by)} late"
+  })
 }
 
-fn World.quote_step(self, thing: Thing) -> Text { "`{thing.step()}` (line {@step_line(thing)})" }
+fn left_waiting(world: World, outcome: Outcome) -> List<Text> {
+  var lines = List<Text>()
+  for thing in outcome.waiting() {
+    lines.push("{thing.name} is stuck at {quote_step(world, thing)}")
+    lines.push("  {reason(world, outcome.ending, thing)}")
+  }
 
-fn World.tell_of(self, late: Latecomer) -> Text {
-  step = @quote_step(late.thing)
-  "{late.thing.name} comes to {step} at {clock(late.time)}, {delay(late.late_by)} late"
+  lines
 }
 
-fn World.reason(self, ending: World, thing: Thing) -> Text {
+fn quote_step(world: World, thing: Thing) -> Text {
+  "`{thing.step()}` (line {world.step_line(thing)})"
+}
+
+fn reason(world: World, ending: World, thing: Thing) -> Text {
   words = thing.step().words().list()
   name = if words[0] == "wait" { words[2] } else { words[words.size - 1] }
   if name == "anyone" { return "nobody within reach is asking" }
   other = ending.things[ending.at(name)]
-  if words[0] == "wait" { return other.position() }
+  if words[0] == "wait" { return position(other) }
   if words[0] is "enter" | "leave" | "open" and not can_reach(thing, words[0], other) {
-    return "out of reach: {thing.position()}, and {other.position()}"
+    return "out of reach: {position(thing)}, and {position(other)}"
   }
 
   if other.script.is_empty() { return "{name} has nothing more to do" }
-  "{name} is at {@quote_step(other)}"
+  "{name} is at {quote_step(world, other)}"
 }
 
-fn Thing.position(self) -> Text { "{@name} is {inside(@floor().reversed())}" }
-
-pub fn World.goes_well(self) -> Bool {
-  var ending = copy self
-  outcome = play(edit ending)
-  for need, title in @need_titles() {
-    news = lapses(outcome.snapshots, need, title)
-    if news.any(((_, text)) => is_about_a_breach(text)) { return false }
-  }
-
-  outcome.waiting.is_empty() and ending.latecomers.is_empty()
-}
+fn position(thing: Thing) -> Text { "{thing.name} is {inside(thing.floor().reversed())}" }
 
 // Random scripts would seldom agree, so these follow a journey that's possible. Waits, open
 // consents, impossible moves and forgotten steps then make some runs turn out differently.
@@ -440,21 +499,19 @@ pub fn random_world(seed: Int) -> World {
   var rng = random.new(seed), world = World { things: [] }
   count = rng.between(2, 7)
   for at in 0..count {
-    var address = List<Text>(), traits = List<Text>()
+    var address = List<Text>(), traits = List<Trait>()
     if at > 0 and rng.chance(0.7) { address = world.things[rng.below(at)].address }
-    for condition in ["cool", "damp"] {
+    for condition in conditions {
       if rng.chance(0.5) {
-        traits.push("{["provides", "blocks"][rng.below(2)]} {condition}")
+        traits.push(if rng.below(2) == 0 { :provides(condition) } else { :blocks(condition) })
       }
 
-      if rng.chance(0.3) {
-        traits.push("{["needs", "avoids"][rng.below(2)]} {condition}")
-      }
+      if rng.chance(0.3) { traits.push(random_need(edit rng, condition)) }
     }
 
     companion = rng.below(count)
     if companion != at {
-      traits.push("needs t{companion} within {rng.below(4)} walls")
+      traits.push(:need(Need { demand: :near("t{companion}", rng.below(4)) }))
     }
 
     address.push("t{at}")
@@ -497,8 +554,12 @@ pub fn random_world(seed: Int) -> World {
 // Nearly every random plan has a breach. Without needs, its verdict turns on its scripts alone.
 pub fn World.without_needs(self) -> World {
   var world = copy self
-  for edit thing in world.things { thing.traits.retain(line => not is_need(line)) }
+  for edit thing in world.things { thing.traits.retain(line => line is not :need(_)) }
   world
+}
+
+fn random_need(edit rng: random.Rng, condition: Str) -> Trait {
+  :need(Need { demand: if rng.below(2) == 0 { :needs(condition) } else { :avoids(condition) } })
 }
 
 // Short lengths make ties, and long ones take the report's times into hours and days.
@@ -516,18 +577,16 @@ fn World.add_set_times(edit self, edit rng: random.Rng) {
   }
 }
 
+// A need gets either limit, both or neither.
 fn World.add_allowances(edit self, edit rng: random.Rng) {
   for edit thing in @things {
     for edit line in thing.traits {
-      if not is_need(line) { continue }
-      each_time = "{random_length(edit rng)}m at a time"
-      in_all = "{random_length(edit rng)}m in all"
-      match rng.below(4) {
-        0 => line += " except {each_time}"
-        1 => line += " except {in_all}"
-        2 => line += " except {each_time} and {in_all}"
-        else => {}
-      }
+      :need(need) = edit line else continue
+      at_a_time = random_length(edit rng)
+      in_all = random_length(edit rng)
+      form = rng.below(4)
+      if form is 0 | 2 { need.at_a_time = at_a_time }
+      if form is 1 | 2 { need.in_all = in_all }
     }
   }
 }
@@ -535,12 +594,12 @@ fn World.add_allowances(edit self, edit rng: random.Rng) {
 // Each hold comes with a need for what it holds, as otherwise few reserves would be drawn on.
 fn World.add_holds(edit self, edit rng: random.Rng) {
   for at in 0..@things.size {
-    for condition in ["cool", "damp"] {
+    for condition in conditions {
       traits = @things[at].traits
-      if traits.has("provides {condition}") or traits.has("blocks {condition}") { continue }
+      if traits.has(:provides(condition)) or traits.has(:blocks(condition)) { continue }
       if rng.chance(0.2) { continue }
-      @things[at].traits.push("holds {condition} for {1 + random_length(edit rng)}m")
-      need = "{["needs", "avoids"][rng.below(2)]} {condition}"
+      @things[at].traits.push(:holds(condition, 1 + random_length(edit rng)))
+      need = random_need(edit rng, condition)
       @things[rng.below(@things.size)].traits.push(need)
     }
   }

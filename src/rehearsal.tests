@@ -139,34 +139,34 @@ fn is_by(occasion: Occasion, move: Int) -> Bool {
   occasion.move < move or (occasion.move == move and occasion.emptied is none)
 }
 
-fn as_model_outcome(plan: Plan, outcome: Rehearsal) -> model.Outcome {
-  journal = outcome.journal
-  snapshots = List.filled_by(journal.moves.size + 1, at => model.Snapshot {
+fn as_snapshots(plan: Plan, journal: Journal) -> List<model.Snapshot> {
+  List.filled_by(journal.moves.size + 1, at => model.Snapshot {
     time: journal.time_of(at),
     occasion: if at == 0 { "start" } else { "move {at}" },
     move: if at == 0 { "" } else { sentence(plan, journal.moves[at - 1]) },
     artworks: journal.custody.map(custody => names(plan, value_at(custody.enclosing, at))),
     needs_met: journal.inspections.map(inspection => is_met_after(inspection.log, at)),
   })
-
-  model.Outcome { snapshots, end_time: outcome.ending.now, waiting: names(plan, outcome.waiting) }
 }
 
 test "a rehearsal agrees with the model after every move" (seed: Int) {
   world = model.random_world(seed)
   plan = parser.parse(world.plan_text())
   outcome = rehearse(plan)
-  var expected = world.run()
+  expected = model.rehearse_slowly(world)
 
   // What happens between the moves is compared in the report's tests.
-  expected.snapshots.retain(snapshot => snapshot.occasion != "hold")
-  expect as_model_outcome(plan, outcome) == expected
-  expect outcome.went_well() == world.goes_well()
+  expect as_snapshots(plan, outcome.journal)
+    == expected.snapshots.filter(snapshot => snapshot.occasion != "hold")
+  expect outcome.ending.now == expected.end_time
+  expect names(plan, outcome.waiting) == expected.waiting().map(thing => thing.name)
+  expect outcome.went_well() == expected.went_well()
 }
 
 test "the verdict is the model's when no breach can decide it" (seed: Int) {
   world = model.random_world(seed).without_needs()
-  expect rehearse(parser.parse(world.plan_text())).went_well() == world.goes_well()
+  expect rehearse(parser.parse(world.plan_text())).went_well()
+    == model.rehearse_slowly(world).went_well()
 }
 
 test "holds and allowances change no move, custody history or ending time" (seed: Int) {
@@ -181,8 +181,8 @@ test "holds and allowances change no move, custody history or ending time" (seed
 }
 
 test "the random plans include long journeys that finish, and ones that get stuck" {
-  outcomes = List.filled_by(100, seed => model.random_world(seed).run())
+  outcomes = List.filled_by(100, seed => model.rehearse_slowly(model.random_world(seed)))
   long = outcomes.filter(outcome => outcome.snapshots.count(each => each.occasion != "hold") > 10)
-  expect long.count(outcome => outcome.waiting.is_empty()) >= 10
-  expect long.count(outcome => not outcome.waiting.is_empty()) >= 10
+  expect long.count(outcome => outcome.waiting().is_empty()) >= 10
+  expect long.count(outcome => not outcome.waiting().is_empty()) >= 10
 }

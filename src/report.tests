@@ -152,7 +152,7 @@ fn report_of(world: model.World) -> Text {
 
 test "the whole report is the model's" (seed: Int) {
   world = model.random_world(seed)
-  expect report_of(world) == world.report()
+  expect report_of(world) == model.model_report(world)
 }
 
 // Spells the model's places and conditions with a mark in the middle and at the end.
@@ -168,7 +168,7 @@ fn respelled(text: Str, mark: Char) -> Text {
 test "a name is any one word, and its spelling changes nothing else in the report" (seed: Int) {
   world = model.random_world(seed)
   text = world.plan_text()
-  expected = world.report()
+  expected = model.model_report(world)
   for mark in List.filled_by(94, at => Char(u8(33 + at))) + "é№’—屏🖼".char_list() {
     plan = parser.parse(respelled(text, mark))
     expect describe(plan, rehearsal.rehearse(plan)) == respelled(expected, mark)
@@ -180,7 +180,7 @@ test "the first random plans agree too, and between them say all that a report c
   for seed in 0..150 {
     drawn = model.random_world(seed)
     for world in [drawn.without_needs(), drawn] {
-      report = world.report()
+      report = model.model_report(world)
       expect report_of(world) == report
       reports += report
     }
