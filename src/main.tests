@@ -2,7 +2,9 @@
 // command reports it, are in command/.
 import server/scenarios { CommandResult, run_command, start_command }
 import ./command/tool { all_clear, refusal, run_plan, run_plan_file, trouble, with_tool }
-import ./model
+import ./model/random_plans { random_world }
+import ./model/slow_rehearsal { rehearse_slowly }
+import ./model/plain_report { model_report }
 
 with scenarios
 
@@ -113,10 +115,9 @@ test "the examples print their reports" {
 }
 
 test "the command prints the model's report, and exits with its verdict" (seed: Int) {
-  world = model.random_world(seed)
-  exit_code = if model.rehearse_slowly(world).went_well() { 0 } else { 1 }
-  expect run_plan(world.plan_text())
-    == CommandResult { exit_code, stdout: model.model_report(world) }
+  world = random_world(seed)
+  exit_code = if rehearse_slowly(world).went_well() { 0 } else { 1 }
+  expect run_plan(world.plan_text()) == CommandResult { exit_code, stdout: model_report(world) }
 }
 
 // Each pair puts one line of the example in another's place, or one word in another's place.

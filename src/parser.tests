@@ -1,6 +1,6 @@
 import random
 import unicode
-import ./model
+import ./model/random_plans { random_world }
 import ./plan { Action, Allowance, Cue, Kind, Party }
 
 fn actions(party: Party) -> List<Action> { party.script.map(step => step.action) }
@@ -330,7 +330,7 @@ test "conditions may be declared last, and their lines may come between steps" {
 }
 
 test "spacing, comments and line endings change nothing" (seed: Int) {
-  text = model.random_world(seed).plan_text()
+  text = random_world(seed).plan_text()
   var rng = random.new(seed), messy = ""
   for line in text.lines() {
     gap = [" ", "\t", " \t  ", "\u{a0}", " \u{3000}"][rng.below(5)]
@@ -379,7 +379,7 @@ test "indentation puts no place in another" {
 
 test "however a plan is indented, just its misplaced lines are faulted" (seed: Int) {
   var rng = random.new(seed), statements = List<Text>()
-  for line in model.random_world(seed).plan_text().lines() {
+  for line in random_world(seed).plan_text().lines() {
     statements.push(line)
     if rng.chance(0.2) {
       statements.push(["", "# A note.", "condition cool"][rng.below(3)])
@@ -473,7 +473,7 @@ const faulty_lines: List<Text> = [
 
 test "in any plan, just the faulty lines are reported" (seed: Int) {
   var rng = random.new(seed), lines = List<Text>(), expected = List<Text>()
-  for line in model.random_world(seed).plan_text().lines() {
+  for line in random_world(seed).plan_text().lines() {
     if rng.chance(0.1) { lines.push(["", "# A note."][rng.below(2)]) }
     if rng.chance(0.2) {
       lines.push(faulty_lines[rng.below(faulty_lines.size)])
@@ -488,7 +488,7 @@ test "in any plan, just the faulty lines are reported" (seed: Int) {
 
 test "a faulty declaration is the only mistake, whatever good lines are under it" (seed: Int) {
   var rng = random.new(seed), scripts = List<List<Text>>()
-  for line in model.random_world(seed).plan_text().lines() {
+  for line in random_world(seed).plan_text().lines() {
     if scripts.is_empty() or Kind.from_name(line.cut(' ').0) is not none { scripts.push([]) }
     scripts[scripts.size - 1].push(line)
   }
@@ -511,7 +511,7 @@ test "a faulty declaration is the only mistake, whatever good lines are under it
 // In a declaration the word comes after the name, which other lines rely on.
 test "a word that begins with # faults its own line and no other, wherever it stands" (seed: Int) {
   var rng = random.new(seed), lines = List<Text>(), expected = List<Text>()
-  for line in model.random_world(seed).plan_text().lines() {
+  for line in random_world(seed).plan_text().lines() {
     var words = line.words().list()
     if rng.chance(0.3) {
       stray = ["#12", "#note", "##", "#t0", "#é#", "#\u{1b}"][rng.below(6)]

@@ -1,5 +1,6 @@
 import ./lapses { Log, Occasion }
-import ./model
+import ./model/random_plans { random_world }
+import ./model/slow_rehearsal { Snapshot, rehearse_slowly }
 import ./parser
 import ./shorthand { plan_of }
 import ./timeline { Timeline }
@@ -139,8 +140,8 @@ fn is_by(occasion: Occasion, move: Int) -> Bool {
   occasion.move < move or (occasion.move == move and occasion.emptied is none)
 }
 
-fn as_snapshots(plan: Plan, journal: Journal) -> List<model.Snapshot> {
-  List.filled_by(journal.moves.size + 1, at => model.Snapshot {
+fn as_snapshots(plan: Plan, journal: Journal) -> List<Snapshot> {
+  List.filled_by(journal.moves.size + 1, at => Snapshot {
     time: journal.time_of(at),
     occasion: if at == 0 { "start" } else { "move {at}" },
     move: if at == 0 { "" } else { sentence(plan, journal.moves[at - 1]) },
@@ -150,10 +151,10 @@ fn as_snapshots(plan: Plan, journal: Journal) -> List<model.Snapshot> {
 }
 
 test "a rehearsal agrees with the model after every move" (seed: Int) {
-  world = model.random_world(seed)
+  world = random_world(seed)
   plan = parser.parse(world.plan_text())
   outcome = rehearse(plan)
-  expected = model.rehearse_slowly(world)
+  expected = rehearse_slowly(world)
 
   // What happens between the moves is compared in the report's tests.
   expect as_snapshots(plan, outcome.journal)
@@ -164,13 +165,12 @@ test "a rehearsal agrees with the model after every move" (seed: Int) {
 }
 
 test "the verdict is the model's when no breach can decide it" (seed: Int) {
-  world = model.random_world(seed).without_needs()
-  expect rehearse(parser.parse(world.plan_text())).went_well()
-    == model.rehearse_slowly(world).went_well()
+  world = random_world(seed).without_needs()
+  expect rehearse(parser.parse(world.plan_text())).went_well() == rehearse_slowly(world).went_well()
 }
 
 test "holds and allowances change no move, custody history or ending time" (seed: Int) {
-  lines = model.random_world(seed).plan_text().lines().map(line => "{line}")
+  lines = random_world(seed).plan_text().lines().map(line => "{line}")
   bare =
     lines.filter(line => not line.starts_with("holds")).map(line => "{line.cut_text(" except ").0}")
   full = rehearse(parser.parse(lines.join("\n")))
@@ -181,7 +181,7 @@ test "holds and allowances change no move, custody history or ending time" (seed
 }
 
 test "the random plans include long journeys that finish, and ones that get stuck" {
-  outcomes = List.filled_by(100, seed => model.rehearse_slowly(model.random_world(seed)))
+  outcomes = List.filled_by(100, seed => rehearse_slowly(random_world(seed)))
   long = outcomes.filter(outcome => outcome.snapshots.count(each => each.occasion != "hold") > 10)
   expect long.count(outcome => outcome.waiting().is_empty()) >= 10
   expect long.count(outcome => not outcome.waiting().is_empty()) >= 10

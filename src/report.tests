@@ -1,4 +1,6 @@
-import ./model
+import ./model/random_plans { random_world }
+import ./model/plain_report { model_report }
+import ./model/world { World }
 import ./parser
 import ./rehearsal
 import ./shorthand { plan_of }
@@ -145,14 +147,14 @@ test "a reserve can run out at the clock's very end" {
   ]
 }
 
-fn report_of(world: model.World) -> Text {
+fn report_of(world: World) -> Text {
   plan = parser.parse(world.plan_text())
   describe(plan, rehearsal.rehearse(plan))
 }
 
 test "the whole report is the model's" (seed: Int) {
-  world = model.random_world(seed)
-  expect report_of(world) == model.model_report(world)
+  world = random_world(seed)
+  expect report_of(world) == model_report(world)
 }
 
 // Spells the model's places and conditions with a mark in the middle and at the end.
@@ -166,9 +168,9 @@ fn respelled(text: Str, mark: Char) -> Text {
 }
 
 test "a name is any one word, and its spelling changes nothing else in the report" (seed: Int) {
-  world = model.random_world(seed)
+  world = random_world(seed)
   text = world.plan_text()
-  expected = model.model_report(world)
+  expected = model_report(world)
   for mark in List.filled_by(94, at => Char(u8(33 + at))) + "é№’—屏🖼".char_list() {
     plan = parser.parse(respelled(text, mark))
     expect describe(plan, rehearsal.rehearse(plan)) == respelled(expected, mark)
@@ -178,9 +180,9 @@ test "a name is any one word, and its spelling changes nothing else in the repor
 test "the first random plans agree too, and between them say all that a report can" {
   var reports = ""
   for seed in 0..150 {
-    drawn = model.random_world(seed)
+    drawn = random_world(seed)
     for world in [drawn.without_needs(), drawn] {
-      report = model.model_report(world)
+      report = model_report(world)
       expect report_of(world) == report
       reports += report
     }
