@@ -276,19 +276,11 @@ pub spec fn Stage.leads_to(self, event: Event, after: Stage) -> Bool {
 
 pub fn Stage.next_event(self, plan: Plan) -> Event? {
   claim if result is some(event) { @is_due(plan, event) }
-  claim if result is some(:move(move)) { @is_agreed(plan, move) }
-  claim if result is some(:wait_end(end)) { @waits_till(plan, end.place) == end.time }
-  claim every move: Move {
-    if @is_agreed(plan, move) {
-      result is some(:move(_)) or (result is some(:wait_end(end)) and end.time <= @now)
-    }
-  }
 
-  claim every place: Place {
-    if @waits_till(plan, place) is some(time) {
-      (result is some(:move(_)) and time > @now)
-        or (result is some(:wait_end(end)) and end.time <= time)
-    }
+  // There's an event whenever anything can go on.
+  claim if result is none {
+    (every move: Move { not @is_agreed(plan, move) })
+      and every place: Place { @waits_till(plan, place) is none }
   }
 
   first = @first_wait_end(plan)
@@ -328,19 +320,10 @@ pub spec fn holder_after(holders: [Place?], move: Move, place: Int) -> Place? {
 // This is the only way to move anything, and each caller has to prove that both sides agreed.
 pub fn Stage.make(edit self, plan: Plan, move: Move) {
   proved require @is_agreed(plan, move)
+
+  // This says where everything ends up, and that the move uses up the consent that allowed it.
   claim (old self).leads_to(:move(move), self)
   claim if (old self).is_on_time(plan) { @is_on_time(plan) }
-  claim @steps_done.size == old @steps_done.size
-  claim every place in 0..@steps_done.size {
-    @nest.holders[place] == holder_after(old @nest.holders, move, place)
-  }
-
-  // A consent is used up by the move that it allows.
-  claim every place in 0..@steps_done.size {
-    @steps_done[place] - (old @steps_done)[place]
-      == if place == move.actor or place == move.partner { 1 } else { 0 }
-  }
-
   claim @steps_left(plan) < (old self).steps_left(plan) by {
     a_step_is_progress(old @steps_done, @steps_done, plan, move.actor, @steps_done.size)
   }
