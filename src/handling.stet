@@ -17,7 +17,7 @@ pub spec fn is_close(nest: Nest, a: Int, b: Int, walls: Int) -> Bool {
       <= walls
 }
 
-fn is_within(nest: Nest, a: Place, b: Place, walls: Int) -> Bool {
+fn is_within_walls(nest: Nest, a: Place, b: Place, walls: Int) -> Bool {
   claim result == is_close(nest, a, b, walls)
 
   around_a = nest.enclosing(a)
@@ -83,7 +83,7 @@ pub inline fn check(
     :present(condition) => (condition[..], true)
     :absent(condition) => (condition[..], false)
     :near(companion, walls) => return Outlook {
-      is_met: is_within(nest, need.place, companion, walls),
+      is_met: is_within_walls(nest, need.place, companion, walls),
     }
   }
 

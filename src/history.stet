@@ -1,5 +1,6 @@
 // All that happened in a rehearsal, waits included. It exists only in proofs, where it ties the
-// journal to the rules of the stage.
+// journal to the rules of the stage. It also carries the proof that the record of missed times has
+// every time that was missed, once, and no other.
 import ./nest { Place }
 import ./plan { Plan }
 import ./stage { Event, MissedTime, Stage }
@@ -20,8 +21,8 @@ pub spec fn History.follows_rules(self, plan: Plan) -> Bool {
 
 pub spec fn History.moves(self) -> [Turn] { @turns.filter(turn => turn.event is :move(_)) }
 
-pub spec fn History.shows(self, plan: Plan, miss: MissedTime) -> Bool {
-  any turn in @turns { turn.before.shows(plan, miss) }
+pub spec fn History.shows_missed_time(self, plan: Plan, miss: MissedTime) -> Bool {
+  any turn in @turns { turn.before.shows_missed_time(plan, miss) }
 }
 
 pub spec fn History.then(self, event: Event, after: Stage) -> History {
@@ -33,13 +34,18 @@ pub spec fn History.then(self, event: Event, after: Stage) -> History {
 pub spec fn History.has_misses(self, plan: Plan, missed: [MissedTime]) -> Bool {
   (every at, miss in missed { not missed[..at].has(miss) })
     and (every miss in missed {
-      @shows(plan, miss) and @latest.steps_done.get(miss.place) is some(done) and miss.step < done
+      @shows_missed_time(plan, miss)
+        and @latest.steps_done.get(miss.place) is some(done)
+        and miss.step < done
     })
     and (every miss: MissedTime {
-      if @shows(plan, miss) { missed.has(miss) or @latest.shows(plan, miss) }
+      if @shows_missed_time(plan, miss) {
+        missed.has(miss) or @latest.shows_missed_time(plan, miss)
+      }
     })
     and every turn in @turns {
-      turn.before.has_nobody_late(plan) or any miss: MissedTime { turn.before.shows(plan, miss) }
+      turn.before.has_nobody_late(plan)
+        or any miss: MissedTime { turn.before.shows_missed_time(plan, miss) }
     }
 }
 
@@ -59,10 +65,12 @@ pub proof fn misses_keep_up(
   require missed == earlier
     or (missed.last() is some(miss)
       and missed == earlier + [miss]
-      and before.shows(plan, miss)
+      and before.shows_missed_time(plan, miss)
       and event.involves(miss.place))
   require every miss: MissedTime {
-    if event is :wait_end(end) and end.place == miss.place and before.shows(plan, miss) {
+    if event is :wait_end(end)
+        and end.place == miss.place
+        and before.shows_missed_time(plan, miss) {
       missed.has(miss)
     }
   }
@@ -71,7 +79,7 @@ pub proof fn misses_keep_up(
 
   prove every place: Place {
     if before.ready_for(plan, place) is some(:wait_until_time(due)) and due < before.now {
-      before.shows(plan, MissedTime {
+      before.shows_missed_time(plan, MissedTime {
         place,
         step: before.steps_done[place],
         due,

@@ -127,8 +127,8 @@ pub fn Log.judge(self, allowance: Allowance?) -> List<Ruling> {
       length = end.time - lapse.broken.time
       total += length
       is_allowed = allowance is some(limits)
-        and is_within(length, limits.at_a_time)
-        and is_within(total, limits.in_all)
+        and is_within_limit(length, limits.at_a_time)
+        and is_within_limit(total, limits.in_all)
     }
 
     rulings.push(Ruling { lapse, total, is_allowed })
@@ -137,7 +137,7 @@ pub fn Log.judge(self, allowance: Allowance?) -> List<Ruling> {
   rulings
 }
 
-fn is_within(length: Minutes, limit: Minutes?) -> Bool {
+fn is_within_limit(length: Minutes, limit: Minutes?) -> Bool {
   most = limit else return true
   length <= most
 }

@@ -157,7 +157,7 @@ test "a faulty wait is refused" {
 test "a wait may give its time, and a time can still be a name" {
   plan = parse("crate 9:30\ncrate a\nwait until 9:30\nwait until 9:30 not in a")
   expect actions(plan.parties[1])
-    == [:wait_until_time(570), :wait_until(Cue { inner: 0, outer: 1, is_inside: false })]
+    == [:wait_until_time(570), :wait_until_cue(Cue { inner: 0, outer: 1, is_inside: false })]
 }
 
 test "any other form of time is refused" {

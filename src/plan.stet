@@ -21,7 +21,7 @@ pub type Action =
   | open(Place)
   | yield_to(Partner)
   | wait(Minutes)
-  | wait_until(Cue)
+  | wait_until_cue(Cue)
   | wait_until_time(Minutes)
 
 // A line of the plan, for the report to quote.

@@ -34,7 +34,8 @@ spec fn has_kept_to_script(plan: Plan, moves: [Move], stage: Stage, place: Place
   script = plan.parties[place].script
   if stage.steps_done[place] > script.size { return false }
   done = script[..stage.steps_done[place]]
-  halves = done.filter(step => step.action is not :wait(_) | :wait_until(_) | :wait_until_time(_))
+  halves =
+    done.filter(step => step.action is not :wait(_) | :wait_until_cue(_) | :wait_until_time(_))
   own = moves.filter(move => move.actor == place or move.partner == place)
   stage.step_began[place] >= done.sum(step => if step.action is :wait(length) { length } else { 0 })
     and own.size == halves.size
@@ -49,7 +50,7 @@ spec fn is_half_of(action: Action, place: Place, move: Move) -> Bool {
     :admit(to) => move.verb == :enters and is_given(to, place, move)
     :release(to) => move.verb == :leaves and is_given(to, place, move)
     :yield_to(to) => move.verb == :opens and is_given(to, place, move)
-    :wait(_) | :wait_until(_) | :wait_until_time(_) => false
+    :wait(_) | :wait_until_cue(_) | :wait_until_time(_) => false
   }
 }
 
@@ -75,7 +76,10 @@ pub fn rehearse(plan: Plan) -> Rehearsal {
   claim result.ending.has_nobody_early(plan)
 
   // Every missed time is recorded, once and with its true time, and nothing else is.
-  claim every miss: MissedTime { result.missed.has(miss) == result.history.shows(plan, miss) }
+  claim every miss: MissedTime {
+    result.missed.has(miss) == result.history.shows_missed_time(plan, miss)
+  }
+
   claim every at, miss in result.missed { not result.missed[..at].has(miss) }
 
   // The journal covers the whole journey, every need and every artwork.
@@ -148,7 +152,7 @@ pub fn rehearse(plan: Plan) -> Rehearsal {
     spec history = history.then(event, stage)
   }
 
-  prove if missed.first() is some(miss) { history.shows(plan, miss) }
+  prove if missed.first() is some(miss) { history.shows_missed_time(plan, miss) }
   prove missed.is_empty() or any turn in history.turns { not turn.before.has_nobody_late(plan) }
   prove every at, each in journal.inspections {
     if each.has_no_breach() {

@@ -51,7 +51,7 @@ fn summary(outcome: Rehearsal) -> Text {
 fn move_table(plan: Plan, journal: Journal) -> Text {
   var rows = List<List<Text>>()
   for index, move in journal.moves {
-    rows.push([clock(journal.time_of(index + 1)), occasion(index + 1), sentence(plan, move)])
+    rows.push([clock(journal.time_of(index + 1)), move_label(index + 1), sentence(plan, move)])
   }
 
   unicode.format_table(rows, [:right])
@@ -61,7 +61,7 @@ fn custody_table(plan: Plan, journal: Journal, custody: Custody) -> Text {
   var rows = List<List<Text>>()
   for change in custody.enclosing.changes {
     time = clock(journal.time_of(change.move))
-    rows.push([time, occasion(change.move), whereabouts(plan, change.value)])
+    rows.push([time, move_label(change.move), whereabouts(plan, change.value)])
   }
 
   unicode.format_table(rows, [:right])
@@ -122,14 +122,14 @@ fn lapse_row(
   }
 
   cause = if at.move == 0 { "" } else { " when {sentence(plan, journal.moves[at.move - 1])}" }
-  [clock(at.time), occasion(at.move), "{news}{cause}{remark}"]
+  [clock(at.time), move_label(at.move), "{news}{cause}{remark}"]
 }
 
 fn delay(length: Minutes) -> Text {
   if length == 0 { "a moment" } else { minutes.describe(length) }
 }
 
-fn occasion(move: Size) -> Text {
+fn move_label(move: Size) -> Text {
   if move == 0 { "start" } else { "move {move}" }
 }
 
@@ -172,7 +172,7 @@ fn obstacle(plan: Plan, stage: Stage, place: Place, step: Step) -> Text {
       :only(partner) => progress(plan, stage, partner)
       :anyone => "nobody within reach is asking"
     }
-    :wait_until(cue) => position(plan, stage, cue.inner)
+    :wait_until_cue(cue) => position(plan, stage, cue.inner)
     :wait(_) | :wait_until_time(_) =>
       panic("a rehearsal doesn't end while the clock is being waited for")
   }

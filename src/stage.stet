@@ -107,7 +107,8 @@ pub fn requested_move(actor: Place, action: Action) -> Move? {
     :enter(partner) => Move { actor, verb: :enters, partner }
     :leave(partner) => Move { actor, verb: :leaves, partner }
     :open(partner) => Move { actor, verb: :opens, partner }
-    :admit(_) | :release(_) | :yield_to(_) | :wait(_) | :wait_until(_) | :wait_until_time(_) => none
+    :admit(_) | :release(_) | :yield_to(_) | :wait(_) | :wait_until_cue(_) | :wait_until_time(_) =>
+      none
   }
 }
 
@@ -155,7 +156,7 @@ pub spec fn Stage.waits_till(self, plan: Plan, place: Int) -> Int? {
   match try @ready_for(plan, place) {
     :wait(length) => (try @step_began.get(place)) + length
     :wait_until_time(time) => max(time, try @step_began.get(place))
-    :wait_until(cue) if @nest.around(cue.inner).has(cue.outer) == cue.is_inside => @now
+    :wait_until_cue(cue) if @nest.around(cue.inner).has(cue.outer) == cue.is_inside => @now
     else => none
   }
 }
@@ -166,7 +167,7 @@ fn Stage.wait_end_time(self, plan: Plan, place: Place) -> Minutes? {
   match try @next_action(plan, place) {
     :wait(length) => @step_began[place] + length
     :wait_until_time(time) => max(time, @step_began[place])
-    :wait_until(cue) if @nest.enclosing(cue.inner).has(cue.outer) == cue.is_inside => @now
+    :wait_until_cue(cue) if @nest.enclosing(cue.inner).has(cue.outer) == cue.is_inside => @now
     else => none
   }
 }
@@ -206,7 +207,7 @@ pub spec fn Stage.has_nobody_early(self, plan: Plan) -> Bool {
 }
 
 // The place is at that step now, and came to it at that time, which was too late.
-pub spec fn Stage.shows(self, plan: Plan, miss: MissedTime) -> Bool {
+pub spec fn Stage.shows_missed_time(self, plan: Plan, miss: MissedTime) -> Bool {
   @ready_for(plan, miss.place) == :wait_until_time(miss.due)
     and @steps_done.get(miss.place) == miss.step
     and @step_began.get(miss.place) == miss.came
@@ -216,7 +217,7 @@ pub spec fn Stage.shows(self, plan: Plan, miss: MissedTime) -> Bool {
 // Returns none unless the place is at a wait for a set time, and came to it late.
 pub fn Stage.missed_time(self, plan: Plan, place: Place) -> MissedTime? {
   claim every miss: MissedTime {
-    (result == miss) == (miss.place == place and @shows(plan, miss))
+    (result == miss) == (miss.place == place and @shows_missed_time(plan, miss))
   }
 
   :wait_until_time(due) = try @next_action(plan, place) else return none

@@ -265,7 +265,7 @@ fn Parser.read_wait_until(edit self, words: [Str]) -> Action {
     return :wait_until_time(time)
   }
 
-  :wait_until(@read_cue(words))
+  :wait_until_cue(@read_cue(words))
 }
 
 // The message leaves holds out until one has been counted, since the plan may have none.
