@@ -21,7 +21,6 @@
 - A place can't name itself as its partner or companion, or have two `provides`, `blocks` or `holds` lines for one condition.
 - A `condition` line is compared with every one above it, so in `damp`, `Damp`, `damp` both later lines are mistakes.
 - `SS` counts as the capital of `ß`, `I` as that of both `i` and `ı`, and `İ` as that of `i`. Different small letters tell conditions apart, as in `maße` and `masse`, or `kir` and `kır`.
-- A plan is refused if its waits and holds add up to more than 2^63 - 1 minutes. `wait until 6:00` counts as `wait 6h` does, however little of it is left to wait. An allowance doesn't count, but each of its times has the same limit.
 
 ### Messages about mistakes
 - Every faulty line is reported, with its number. "The plan has no places" has no number, and is said only if no line is faulty.
@@ -33,7 +32,7 @@
 
 ### The rehearsal and its report
 - The ending time includes waits after the last move.
-- A consent that's never used counts as being left waiting. A place that's stuck before it comes to a set time is left waiting too, and hasn't missed that time.
+- A place that's stuck before it comes to a set time is left waiting, and hasn't missed that time.
 - A reserve fills and drains whether or not anything is inside.
 - A `hold` row names the nearest place around the need that holds the condition, since that one's reserve is the last to run out.
 - A need that's written twice is checked, and its breaches counted, twice. Each line has its own allowance and its own total.
