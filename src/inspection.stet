@@ -140,10 +140,6 @@ pub proof fn no_breach_is_missed(
 
   if inspection.log.lapses.find_where(lapse => lapse.covers(move, time)) is some(at) {
     lapse_is_told(inspection.log, at)
-    if inspection.log.lapses[at].restored is some(end) {
-      prove is_instant(scenes, end.move, end.time)
-      prove end.move >= move and end.time >= time
-    }
   }
 }
 

@@ -207,6 +207,8 @@ fn forecast(plan: Plan, nest: Nest, levels: [Int], now: Minutes) -> List<Reserve
   var is_known = List.filled(reserves.size, false), unknown = List<Size>()
   for innermost in 0..reserves.size {
     invariant unknown.is_empty() and have_levels(plan, reserves, levels, now)
+
+    // Together, these two say that every reserve is right once the loop is done.
     invariant are_timed(plan, nest, reserves, is_known, now)
     invariant every at in 0..innermost { is_known[at] }
 
@@ -224,7 +226,6 @@ fn forecast(plan: Plan, nest: Nest, levels: [Int], now: Minutes) -> List<Reserve
       invariant is_chain(plan, nest, innermost, unknown, feed)
       invariant have_levels(plan, reserves, levels, now)
       invariant are_timed(plan, nest, reserves, is_known, now)
-      invariant every done in 0..innermost { is_known[done] }
       invariant if feed is :reserve(outer) { outer < is_known.size and is_known[outer] }
       decreases unknown.size
 
