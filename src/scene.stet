@@ -14,6 +14,8 @@ pub data Scene {
 }
 
 pub inline fn Scene.new(time: Minutes, nest: Nest, reserves: List<Reserve>) -> Scene {
+  claim result.time == time and identical(result.nest, nest) and result.reserves == reserves
+
   Scene { time, nest: proof_only(nest), reserves: proof_only(reserves) }
 }
 
