@@ -86,11 +86,11 @@ pub inline fn Line.role(self) -> Role {
   claim (result is :declaration(_, _)) == is_declaration(@words)
 
   first = @words.first() else return :blank
+  if Keyword.from_name(first) is some(keyword) { return :statement(keyword) }
   if Kind.from_name(first) is some(kind) {
     return if @words.size > 1 { :declaration(kind, @words[1]) } else { :nameless(kind) }
   }
 
-  if Keyword.from_name(first) is some(keyword) { return :statement(keyword) }
   if first == "condition" { :condition } else { :unknown }
 }
 

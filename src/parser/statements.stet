@@ -66,7 +66,7 @@ spec fn keeps_places(before: Plan, after: Plan) -> Bool {
   }
 }
 
-pub fn Parser.read_line(edit self, line: Line, source: Source) {
+pub fn Parser.read_line(edit self, line: Line, take source: Source) {
   spec words = line.words
 
   claim identical(@declarations, old @declarations)
@@ -75,13 +75,16 @@ pub fn Parser.read_line(edit self, line: Line, source: Source) {
 
   // A name's first declaration adds its place, even if it's faulty, and no other line adds one.
   spec next = old @plan.parties.size
-  spec is_first = is_declaration(words) and (old @declarations).get(words[1])?.line == source.line
+  spec is_first =
+    is_declaration(words) and (old @declarations).get(words[1])?.line == old source.line
   claim @plan.parties.size == if is_first { next + 1 } else { next }
   claim if is_first { is_named(@plan, next, words[1]) }
 
-  spec was_in_step = has_reached(old @plan, old @declarations, source.line - 1)
+  spec was_in_step = has_reached(old @plan, old @declarations, old source.line - 1)
   claim if succeeds and is_declaration(words) and was_in_step { is_as_declared(@plan, next, words) }
 
+  // The report prints names and quotes lines, so they mustn't be able to steer a terminal.
+  has_control = source.text.chars.any(char => char.is_unsafe_to_print())
   match line.role() {
     :blank => {}
     :declaration(kind, name) => @declare(kind, name, line.words[2..], source.line)
@@ -94,8 +97,7 @@ pub fn Parser.read_line(edit self, line: Line, source: Source) {
     :unknown => fail BadLine { message: "no statement begins with `{line.words[0]}`" }
   }
 
-  // The report prints names and quotes lines, so they mustn't be able to steer a terminal.
-  if source.text.chars.any(char => char.is_unsafe_to_print()) {
+  if has_control {
     fail BadLine { message: "this line has a control character in it" }
   }
 }
@@ -149,7 +151,7 @@ fn Parser.check_spelling(self, name: Str, line: Int) {
 }
 
 // Reads the words after a keyword. A statement is either a step, or applies for the whole journey.
-fn Parser.read_statement(edit self, keyword: Keyword, words: [Str], source: Source) {
+fn Parser.read_statement(edit self, keyword: Keyword, words: [Str], take source: Source) {
   action: Action = match keyword {
     :provides | :blocks => return @read_effect(keyword, words)
     :holds => return @read_hold(words)
@@ -203,7 +205,7 @@ fn Parser.check_only_effect(self, place: Place, condition: Str) {
   }
 }
 
-fn Parser.read_need(edit self, keyword: Keyword, words: [Str], source: Source) {
+fn Parser.read_need(edit self, keyword: Keyword, words: [Str], take source: Source) {
   // The first word is a name, which may itself be `except`.
   end = match words {
     [_, "except", ..] => 1
