@@ -64,6 +64,13 @@ fn read_plan(lines: [Line]) -> Plan {
       every at in 0..index { not lines[at].words.any(word => word.starts_with("#")) }
     }
 
+    // A line that's a name's first declaration gets read, and adds the next place.
+    prove every _, declared in declarations {
+      if declared.line == index + 1 {
+        not misplaced.has(index) and declared.place == parser.plan.parties.size
+      }
+    }
+
     if line.words.is_empty() { continue }
 
     // A misplaced line isn't read, so that it can't clash with the place's own lines. One with a
